@@ -1,0 +1,41 @@
+# Notes
+
+## Open questions
+The brief doesn't settle these. Each says what the app does for now.
+
+- **Which lighting counts if it's changed during a show?** The lighting at curtain-up, for every scene. A change made in the interval counts from the next show.
+- **Does a code ever expire?** No. A late form is still judged under the lighting of its own show.
+- **May technicians see the sightings?** Yes, since they have to know whether a change worked. They can't see the codes, so they can't fill in forms about their own work.
+- **Who hands out the slips?** A third role, front of house, who can print them and can't see any sighting.
+
+## Rules that must always hold
+1. Each slip's code belongs to one seat at one show, and never moves to another.
+2. A code can be used once. A form that has been returned is never changed or removed.
+3. Nobody returns a form before their show has ended.
+4. Visitors never see others' sightings. A used code only says that it's used, even to its holder.
+5. A seat's rate counts only the forms that were returned from it. A seat that nobody has reported from has no rate, and never passes for one from which nobody was seen.
+6. Each form is judged under the lighting in force at its show, whenever the form was returned and whenever the change was logged.
+7. A show can't be moved or canceled once one of its forms is back, and a production's seating can't change while it has a show.
+8. A lighting change is logged in its author's name, and is never rewritten or removed. It can only be withdrawn.
+9. People do only what this table allows.
+
+| | Visitor | Front of house | Technician | Stage manager |
+|-|-|-|-|-|
+| Return the form for a code that they hold | yes | yes | yes | yes |
+| See the productions, the shows and how many forms are back | | yes | yes | yes |
+| See and print the slips' codes | | yes | | yes |
+| See sightings, diagrams and the lighting log | | | yes | yes |
+| Log a lighting change, and withdraw their own | | | yes | yes |
+| Withdraw someone else's change | | | | yes |
+| Set up productions, scenes, seating and shows | | | | yes |
+| Invite the crew, give out roles and load the sample | | | | yes |
+
+## Other rules that you'd notice
+- Visitors have no accounts. The crew join by invitation only.
+- Every date and time is Prague's, wherever the reader is.
+- Rows are lettered from the stage, and seats are numbered from the left as you face it.
+- A show can't be scheduled for a time that has passed.
+- A form asks about the scenes that were in the running order when its show began. A scene that's added, cut or brought back later makes no difference to it.
+- A form with nothing ticked counts, as a report that nobody was seen.
+- A lighting change applies to the scenes that it names, or to every scene. It may be logged late or ahead of time. One that takes effect exactly at curtain-up is in force for that show.
+- Changes with no show between them are compared as one, since no audience saw them apart.
