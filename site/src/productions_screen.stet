@@ -1,0 +1,57 @@
+// The crew's first screen, which lists the productions.
+import icons { Icon }
+import widgets/dialog
+import ../../src/account
+import ../../src/productions { Listed }
+import ./layout { Backstage, Field }
+
+view ProductionsScreen() at "/crew" in Backstage {
+  live me = await Server.account.me()
+  live all = await Server.productions.list()
+  var is_adding = false
+
+  <title>"Productions"</title>
+  <header>
+    <h1>"Productions"</h1>
+    if @me.allowed.has(:manage) {
+      <button class="primary" on.click={@is_adding = true}>
+        <Icon name={icons.plus}/>"New production"
+      </button>
+    }
+  </header>
+  if @all.is_empty() {
+    <p class="empty">"There are no productions yet. A stage manager adds them here."</p>
+  }
+  <ul class="cards">
+    for production in @all { <ProductionCard production={production}/> }
+  </ul>
+  if @is_adding { <NewProduction on.close={@is_adding = false}/> }
+}
+
+view ProductionCard(production: Listed) {
+  <li class="card production">
+    <h2>{production.details.title}</h2>
+    <small class="muted">
+      "{production.details.minutes} minutes · {production.capacity} seats"
+    </small>
+  </li>
+}
+
+view NewProduction(on.close) {
+  <dialog.Dialog aria-label="New production" on.close={on.close()}>
+    <h2>"New production"</h2>
+    <form
+      on.submit={
+        _ = await Server.productions.add(form)
+        on.close()
+      }
+    >
+      <Field label="Title" name="title" required autofocus autocomplete="off"/>
+      <Field label="Running time in minutes" name="minutes" inputmode="numeric" required/>
+      <footer>
+        <button type="button" on.click={on.close()}>"Cancel"</button>
+        <button class="primary">"Add production"</button>
+      </footer>
+    </form>
+  </dialog.Dialog>
+}
