@@ -39,3 +39,24 @@ h2 { font-size: 1.25rem }
 .sign-in-again[open] { display: grid; gap: 1rem }
 .sign-in-again > .row { order: -1 }
 .sign-in-again::backdrop { background: var(--background) }
+
+/* A production's title, and the links to its screens. */
+.production-bar { display: flex; flex-wrap: wrap; align-items: end; justify-content: space-between; gap: 0.5rem 2rem; border-bottom: 1px solid var(--border) }
+.production-bar h1 { padding-bottom: 0.6rem }
+.production-bar .badge { margin-left: 0.75rem; font-family: var(--font-sans); vertical-align: middle }
+.production-bar nav { display: flex; gap: 1.5rem; margin-bottom: -1px }
+.production-bar nav a { display: flex; align-items: center; gap: 0.4rem; padding-block: 0.7rem; border-bottom: 2px solid transparent; color: var(--muted-foreground); font-weight: 500; text-decoration: none; white-space: nowrap }
+.production-bar nav a:is(:hover, [aria-current]) { color: var(--foreground) }
+.production-bar nav a[aria-current] { border-color: var(--glow) }
+@media (width < 30rem) {
+  .production-bar nav svg { display: none }
+}
+
+/* The auditorium from above. */
+.seat-map { display: block; width: 100%; height: auto; margin-inline: auto; user-select: none }
+.seat-map text { text-anchor: middle; dominant-baseline: central; font-size: 13px; font-weight: 600; fill: var(--muted-foreground) }
+.seat-map .stage { fill: #7c4dff30; stroke: #9a78ff }
+.seat-map .stage-label { font-size: 11px; letter-spacing: 0.4em; fill: var(--primary-text) }
+.seat rect { fill: var(--seat, var(--muted)) }
+.seat-map .seat text { fill: var(--seat-ink, var(--foreground)) }
+.row-sizes { display: grid; grid-template-columns: repeat(auto-fill, minmax(4.5rem, 1fr)); gap: 0.5rem }

@@ -1,4 +1,5 @@
 // The productions in the theater's repertory.
+import calls { Edit }
 import server/backend { Tx, User }
 import ../share/seating { Seating }
 import ./access
@@ -22,6 +23,10 @@ export query list(user: User, db: State) -> List<Listed> {
   access.productions(db, user).reversed().map(((id, saved)) => listed(id, saved))
 }
 
+export query one(user: User, db: State, id: Text) -> Listed {
+  listed(id, access.production(db, user, id, :see_shows))
+}
+
 const small_house = Seating { rows: [10, 12, 12, 14, 14, 14], has_aisle: true }
 
 // A theater seldom moves its seats, so a new production starts with those of the one before it.
@@ -32,4 +37,38 @@ export mutation add(user: User, edit db: State, edit tx: Tx, details: Details) -
   id = tx.new_id()
   db.productions.insert(id, Production { title: details.title, minutes: details.minutes, seating })
   id
+}
+
+// Shows that are already scheduled keep the running time that they were given.
+export mutation change_details(
+  user: User,
+  edit db: State,
+  id: Text,
+  change: Edit<Details>,
+) -> Details {
+  saved = access.production(db, user, id, :manage)
+  details = change.over(listed(id, saved).details)
+  db.productions.put(id, Production { ..saved, title: details.title, minutes: details.minutes })
+  details
+}
+
+// Archiving only tidies the list. The production's codes go on working.
+export mutation set_archived(user: User, edit db: State, id: Text, is_archived: Bool) {
+  db.productions.put(id, Production { ..access.production(db, user, id, :manage), is_archived })
+}
+
+export query seating_of(user: User, db: State, id: Text) -> Seating {
+  access.production(db, user, id, :manage).seating
+}
+
+export mutation change_seating(
+  user: User,
+  edit db: State,
+  id: Text,
+  change: Edit<Seating>,
+) -> Seating {
+  saved = access.production(db, user, id, :manage)
+  seating = change.over(saved.seating)
+  db.productions.put(id, Production { ..saved, seating })
+  seating
 }

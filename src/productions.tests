@@ -1,10 +1,19 @@
 import test_tabs { css }
-import server/scenarios
+import server/scenarios { TestClient }
 import ./account { manager }
 import ./main { play }
 import ./people { technician, usher }
 
 with scenarios
+
+// Adds Faust, which runs for an hour in a house of five seats: A1, A2, B1, B2 and B3.
+pub fn add_production(boss: TestClient, title: Title = "Faust") -> Text {
+  id = boss.send(Server.productions.add(Details { title, minutes: 60 }))
+  seating = boss.send(Server.productions.seating_of(id))
+  five_seats = Seating { rows: [2, 3], has_aisle: false }
+  _ = boss.send(Server.productions.change_seating(id, Edit.of(seating, five_seats)))
+  id
+}
 
 test "a stage manager adds productions, and the newest is listed first" with test_tabs {
   play(() => {
@@ -31,5 +40,58 @@ test "nobody else is offered a new production, or may add one" with test_tabs {
       expect member.send(Server.productions.add(Details { title: "Faust", minutes: 80 })) fails e
         and e.message == "Only a stage manager can do that."
     }
+  })
+}
+
+test "the seating is drawn as it's edited, and the next production starts with it" with test_tabs {
+  play(() => {
+    boss = manager()
+    tab = boss.open_tab("/crew/{add_production(boss)}/setup")
+    tab.click("Add a row")
+    tab.type("Seats in row A", "1")
+    expect tab.texts(css(".seat")) == ["1", "1", "2", "3", "1", "2", "3"]
+    tab.type("Seats in row C", "41")
+    tab.click("Save seating")
+    expect tab.is_visible("A row has from 1 to 40 seats.")
+    tab.type("Seats in row C", "4")
+    tab.click("Save seating")
+
+    next = boss.send(Server.productions.add(Details { title: "Alice", minutes: 70 }))
+    expect boss.send(Server.productions.seating_of(next)).rows == [1, 3, 4]
+  })
+}
+
+test "a new title doesn't overwrite one that was saved meanwhile" {
+  play(() => {
+    boss = manager()
+    id = add_production(boss)
+    faust = Details { title: "Faust", minutes: 60 }
+    _ = boss.send(Server.productions.change_details(id, Edit.of(faust, Details {
+      ..faust,
+      title: "Faust II",
+    })))
+
+    late = Edit.of(faust, Details { ..faust, title: "Mephisto" })
+    expect boss.send(Server.productions.change_details(id, late)) fails e
+      and e.code == "changed_elsewhere"
+    expect boss.send(Server.productions.one(id)).details.title == "Faust II"
+  })
+}
+
+test "a production is renamed, archived and brought back" with test_tabs {
+  play(() => {
+    boss = manager()
+    tab = boss.open_tab("/crew/{add_production(boss)}/setup")
+    tab.type("Title", "Mephisto")
+    tab.click("Save details")
+    tab.click("Archive")
+    tab.click("Productions")
+    expect tab.count(css("main > .cards li")) == 0
+    tab.click("Archive")
+    tab.click("Mephisto")
+    tab.click("Set-up")
+    tab.click("Take out of the archive")
+    tab.click("Productions")
+    expect tab.texts(css("main > .cards h2")) == ["Mephisto"]
   })
 }

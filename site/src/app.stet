@@ -6,6 +6,7 @@ import ./account_screen
 import ./people_screen
 import ./productions_screen
 import ./reset_screens
+import ./setup_screen
 import ./sign_in { SignInForm }
 
 const config = site.Config { language: "en-GB" }

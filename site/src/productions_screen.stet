@@ -1,5 +1,6 @@
 // The crew's first screen, which lists the productions.
 import icons { Icon }
+import router
 import widgets/dialog
 import ../../src/account
 import ../../src/productions { Listed }
@@ -23,14 +24,26 @@ view ProductionsScreen() at "/crew" in Backstage {
     <p class="empty">"There are no productions yet. A stage manager adds them here."</p>
   }
   <ul class="cards">
-    for production in @all { <ProductionCard production={production}/> }
+    for production in @all if not production.is_archived {
+      <ProductionCard production={production}/>
+    }
   </ul>
+  if @all.any(production => production.is_archived) {
+    <details>
+      <summary>"Archive"</summary>
+      <ul class="cards">
+        for production in @all if production.is_archived {
+          <ProductionCard production={production}/>
+        }
+      </ul>
+    </details>
+  }
   if @is_adding { <NewProduction on.close={@is_adding = false}/> }
 }
 
 view ProductionCard(production: Listed) {
   <li class="card production">
-    <h2>{production.details.title}</h2>
+    <h2><a href="/crew/{production.id}/setup">{production.details.title}</a></h2>
     <small class="muted">
       "{production.details.minutes} minutes · {production.capacity} seats"
     </small>
@@ -42,8 +55,8 @@ view NewProduction(on.close) {
     <h2>"New production"</h2>
     <form
       on.submit={
-        _ = await Server.productions.add(form)
-        on.close()
+        id = await Server.productions.add(form)
+        router.push("/crew/{id}/setup")
       }
     >
       <Field label="Title" name="title" required autofocus autocomplete="off"/>
