@@ -60,3 +60,6 @@ h2 { font-size: 1.25rem }
 .seat rect { fill: var(--seat, var(--muted)) }
 .seat-map .seat text { fill: var(--seat-ink, var(--foreground)) }
 .row-sizes { display: grid; grid-template-columns: repeat(auto-fill, minmax(4.5rem, 1fr)); gap: 0.5rem }
+
+.wording { display: grid; flex: 1; min-width: 0; overflow-wrap: anywhere }
+.wording b { font-weight: 600 }

@@ -18,6 +18,7 @@ const for_anyone = """
 
 const for_all_crew = """
   {for_anyone} /_calls/account/* /_calls/productions/list /_calls/productions/one
+  /_calls/scenes/list
   """
 
 const for_ushers = "{for_all_crew}"

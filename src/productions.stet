@@ -3,7 +3,8 @@ import calls { Edit }
 import server/backend { Tx, User }
 import ../share/seating { Seating }
 import ./access
-import ./state { Minutes, Production, State, Title }
+import ./scene { Title }
+import ./state { Minutes, Production, State }
 
 pub data Details { title: Title, minutes: Minutes }
 

@@ -6,17 +6,22 @@ import server/store
 import ../share/seating { Seating }
 import ./roles
 import ./roles { Action, Role }
+import ./scene { Scene, Title }
 
 // A form shows the message that follows each `where`.
 pub type UserName = Text
   where not it.is_blank() and it.char_count() <= 100, "Enter a name of up to 100 characters."
 
-pub type Title = Text
-  where not it.is_blank() and it.char_count() <= 80, "Enter a title of up to 80 characters."
-
 pub type Minutes = Int where 1 <= it <= 600, "Enter a running time of 1 to 600 minutes."
 
-pub data Production { title: Title, minutes: Minutes, seating: Seating, is_archived: Bool = false }
+// `scenes` is in running order, and includes those that are cut.
+pub data Production {
+  title: Title,
+  minutes: Minutes,
+  seating: Seating,
+  scenes: List<Scene> = [],
+  is_archived: Bool = false,
+}
 
 pub type State {
   // By user id. Show these to others, and not email addresses.

@@ -2,16 +2,20 @@
 import editing { Draft }
 import widgets/toasts
 import ../../src/productions { Listed }
+import ../../src/scenes
 import ./layout { Field }
 import ./production_layout { InProduction }
+import ./running_order { RunningOrder }
 import ./seating_form { SeatingForm }
 
 view SetupScreen(production_id: Text) at "/crew/{production_id}/setup" in InProduction {
   live production = await Server.productions.one(production_id)
   live seating = await Server.productions.seating_of(production_id)
+  live all_scenes = await Server.scenes.list(production_id)
 
   <div class="columns top">
     <div class="stack">
+      <RunningOrder production_id={production_id} all={@all_scenes}/>
       <DetailsForm production={@production}/>
     </div>
     <section class="card stack">

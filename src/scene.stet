@@ -1,0 +1,36 @@
+// A scene of a production, and when it was in the running order.
+
+pub type Title = Text
+  where not it.is_blank() and it.char_count() <= 80, "Enter a title of up to 80 characters."
+
+pub type Reminder = Text where it.char_count() <= 160, "Keep the reminder to 160 characters."
+
+// The audience doesn't know the scenes by name, so `reminder` says what happened on stage.
+pub data Wording { title: Title, reminder: Reminder }
+
+pub data Switch { at: Moment, is_in: Bool }
+
+// A scene is never removed, since forms name it by its id. `history` has each time that it was put
+// in the running order or cut, oldest first.
+pub data Scene { id: Int, wording: Wording, history: List<Switch> }
+
+pub fn Scene.is_played_at(self, curtain_up: Moment) -> Bool {
+  @history.last_where(switch => switch.at <= curtain_up)?.is_in else false
+}
+
+pub fn Scene.is_cut(self) -> Bool { @history.last()?.is_in != true }
+
+pub fn Scene.set_cut(edit self, is_cut: Bool, now: Moment) {
+  if is_cut != @is_cut() { @history.push(Switch { at: now, is_in: not is_cut }) }
+}
+
+test "a scene is played only between being put in and being cut" {
+  start = Moment.epoch()
+  var scene = Scene { id: 1, wording: Wording { title: "Fish", reminder: "" }, history: [] }
+  scene.set_cut(false, start + 1h)
+  scene.set_cut(true, start + 3h)
+  expect scene.is_cut()
+  scene.set_cut(false, start + 5h)
+  expect [0, 1, 2, 3, 4, 5, 6].map(hour => scene.is_played_at(start + 1h * hour))
+    == [false, true, true, false, false, true, true]
+}
