@@ -2,9 +2,11 @@
 // test the user themselves.
 import calls
 import server/backend { User }
+import server/private_rows { Private }
+import ../share/seating { Seat }
 import ./roles
 import ./roles { Action }
-import ./state { Production, State }
+import ./state { Production, seat_of, Show, State }
 
 // The page asks for this too, so that it offers only what the server would allow.
 pub fn allowed(user: User) -> List<Action> {
@@ -31,4 +33,28 @@ pub fn productions(db: State, user: User) -> List<(Text, Production)> {
 pub fn production(db: State, user: User, id: Str, action: Action) -> Production {
   permit(user, action)
   db.productions.get(id) else fail calls.not_found("There's no such production.")
+}
+
+// A production's shows, earliest first.
+pub fn shows(db: State, user: User, production_id: Str) -> List<(Text, Show)> {
+  _ = production(db, user, production_id, :see_shows)
+  all = db.shows.all_with_key(it => it.production, production_id).to_list()
+  all.sorted_by(((_, saved)) => saved.starts)
+}
+
+pub fn show(db: State, user: User, id: Str, action: Action) -> Show {
+  permit(user, action)
+  db.shows.get(id) else fail calls.not_found("That show has been canceled.")
+}
+
+pub fn codes(db: State, user: User, show_id: Str) -> List<(Seat, Text)> {
+  // A technician who had the codes could fill in forms about their own work.
+  claim if succeeds { roles.with_rank(user.role) is not :technician }
+
+  permit(user, :print_slips)
+  db.slips.all().under(show_id).map(row => (seat_of(row.key()), unwrapped(row.value())))
+}
+
+fn unwrapped<T: Copy + Owned>(stored: Private<T>) -> T {
+  stored.read(private_rows.read_as(state.crew)) else panic("the crew own every private row")
 }

@@ -4,6 +4,8 @@ import server/two_worlds
 import ./account { manager }
 import ./main { play }
 import ./people { invited, technician, usher }
+import ./scenes { add_faust }
+import ./shows { add_show }
 
 // The crew all work on the same data, so this tests what each role is refused. It finds each export
 // by itself, including any that's added later.
@@ -18,16 +20,17 @@ const for_anyone = """
 
 const for_all_crew = """
   {for_anyone} /_calls/account/* /_calls/productions/list /_calls/productions/one
-  /_calls/scenes/list
+  /_calls/scenes/list /_calls/shows/list
   """
 
-const for_ushers = "{for_all_crew}"
+const for_ushers = "{for_all_crew} /_calls/shows/slips"
 const for_technicians = "{for_all_crew}"
 
 fn set_up_crew(name: Str) -> Customer {
   (boss, tom, una) = (manager(), technician("tom-{name}"), usher("una-{name}"))
   (leaver, leaver_id) = invited("left-{name}", :stage_manager)
   boss.send(Server.people.set_disabled(leaver_id, true))
+  _ = add_show(boss, add_faust(boss), 20)
   Customer {
     people: [boss, copy tom, copy una],
     refused: [

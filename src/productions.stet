@@ -69,6 +69,10 @@ export mutation change_seating(
   change: Edit<Seating>,
 ) -> Seating {
   saved = access.production(db, user, id, :manage)
+  if db.has_shows(id) {
+    fail calls.invalid("The seating is fixed, since slips have been made for these seats.")
+  }
+
   seating = change.over(saved.seating)
   db.productions.put(id, Production { ..saved, seating })
   seating

@@ -7,6 +7,7 @@ import ./people
 import ./productions
 import ./reset
 import ./scenes
+import ./shows
 import ./state { database }
 
 pub fn config() -> http.Config {
@@ -22,6 +23,7 @@ pub fn add(edit router: backend.Router) {
   productions.add_routes(edit router)
   reset.add_routes(edit router)
   scenes.add_routes(edit router)
+  shows.add_routes(edit router)
   backend.add_sign_out(edit router, database)
   router.background(() => account_mail.send_links(database))
 }

@@ -1,9 +1,11 @@
 // What the server saves, and the rules that it follows. Rows are held in memory, and each change is
 // synced to a log on disk before the reply is sent.
 import server/members
+import server/private_rows { Private }
 import server/saved_state
 import server/store
-import ../share/seating { Seating }
+import ../share/seating { RowNumber, Seat, Seating, SeatNumber }
+import ./codes
 import ./roles
 import ./roles { Action, Role }
 import ./scene { Scene, Title }
@@ -23,10 +25,40 @@ pub data Production {
   is_archived: Bool = false,
 }
 
+pub data Show { production_id: Text, starts: Moment, ends: Moment }
+
+pub data ShowIndexes { production: store.Index<Text> }
+
+pub ShowIndexes is store.Indexes<Text, Show> {
+  fn add_keys(edit self, _id: Text, show: Show) { @production.add(show.production_id) }
+}
+
+// One seat at one show.
+pub type SlipKey = (Text, RowNumber, SeatNumber)
+
+pub fn slip_key(show_id: Str, seat: Seat) -> SlipKey { (show_id, seat.row, seat.number) }
+pub fn seat_of(key: SlipKey) -> Seat { Seat { row: key.1, number: key.2 } }
+
+// The unique index keeps a code from belonging to two slips.
+pub data SlipIndexes { code: store.Index<[u8; 32]> }
+
+pub SlipIndexes is store.Indexes<SlipKey, Private<Text>> {
+  fn add_keys(edit self, _key: SlipKey, slip: Private<Text>) {
+    @code.add_unique(codes.fingerprint(slip.read_for_index(@code)))
+  }
+}
+
+// The owner of every private row. access.stet says which of the crew may look inside.
+pub const crew = "crew"
+
 pub type State {
   // By user id. Show these to others, and not email addresses.
   pub names: store.Table<Text, UserName> = store.Table(),
-  pub productions: store.Table<Text, Production> = store.Table(),  // by id
+  pub productions: store.Table<Text, Production> = store.Table(),                   // by id
+  pub shows: store.Table<Text, Show, store.InMemory, ShowIndexes> = store.Table(),  // by id
+
+  // Each slip's code.
+  pub slips: store.Table<SlipKey, Private<Text>, store.InMemory, SlipIndexes> = store.Table(),
 }
 
 pub State is store.Tables
@@ -51,18 +83,46 @@ pub State is saved_state.Stored {
   // This runs after every change, whichever mutation made it. If a rule is broken, nothing is
   // saved.
   fn rules(before: State, after: State, edit tx: saved_state.Tx) {
-    State { names, productions } = after
+    State { names, productions, shows, slips } = after
     is_manager = may(tx, :manage)
 
     only_own_name = names.all_changes(before.names, (member_id, _, _) => member_id == tx.user_id)
     tx.guard_rule("only a stage manager can set someone else's name", only_own_name or is_manager)
 
     manager_sets_up = productions.all_changes(before.productions, (_, _, _) => is_manager)
-    tx.guard_rule("only a stage manager sets up productions", manager_sets_up)
+      and shows.all_changes(before.shows, (_, _, _) => is_manager)
+      and slips.all_changes(before.slips, (_, _, _) => is_manager)
+    tx.guard_rule("only a stage manager sets up productions and shows", manager_sets_up)
+
+    seating_stays = productions.all_changes(before.productions, (id, was, is_now) => {
+      was is none or was?.seating == is_now?.seating or not before.has_shows(id)
+    })
+
+    tx.guard_rule("the seating doesn't change while there's a show", seating_stays)
+
+    is_for_a_seat =
+      slips.all_changes(before.slips, (key, was, _) => { was is not none or after.has_seat(key) })
+    tx.guard_rule("a slip is for a seat at a show", is_for_a_seat)
+
+    code_stays = slips.all_changes(before.slips, (key, was, is_now) => {
+      was is none or (is_now is none and not shows.has(key.0))
+    })
+
+    tx.guard_rule("a slip keeps its code until its show is canceled", code_stays)
   }
 }
 
 // A visitor's change has the lowest rank too, so it's told apart by having no user.
 fn may(tx: saved_state.Tx, action: Action) -> Bool {
   tx.user_id != "" and roles.with_rank(tx.role).may(action)
+}
+
+pub fn State.has_shows(self, production_id: Str) -> Bool {
+  @shows.count_by(it => it.production, production_id) > 0
+}
+
+fn State.has_seat(self, key: SlipKey) -> Bool {
+  @shows.get(key.0) is some(show)
+    and @productions.get(show.production_id) is some(production)
+    and production.seating.has(seat_of(key))
 }

@@ -8,8 +8,17 @@ fn faust() -> Production {
 fn starting_state() -> State {
   var start = State {}
   start.productions.insert("faust", faust())
+  start.shows.insert("monday", monday())
+  start.slips.insert(("monday", 1, 1), slip("CODE-A1"))
   start
 }
+
+// This ended an hour before the change that's being tested.
+fn monday() -> Show {
+  Show { production_id: "faust", starts: Moment.epoch() - 2h, ends: Moment.epoch() - 1h }
+}
+
+fn slip(code: Str) -> Private<Text> { Private(crew, Text(code)) }
 
 // Returns whether the rules let Ann make this edit in that role. With no role, it's a visitor's.
 fn is_allowed(role: Role?, make_edit: fn(edit State)) -> Bool {
@@ -28,10 +37,32 @@ test "only a stage manager can set someone else's name" {
   expect is_allowed(:stage_manager, db => db.names.put("bo", "Bo"))
 }
 
-test "only a stage manager sets up productions" {
+test "only a stage manager sets up productions and shows" {
   role: Role? = each(none, :front_of_house, :technician, :stage_manager)
-  expect is_allowed(role, db => db.productions.put(each("faust", "new"), Production {
-    ..faust(),
-    minutes: 90,
-  })) == (role == :stage_manager)
+  is_manager = role == :stage_manager
+  longer = Production { ..faust(), minutes: 90 }
+  expect is_allowed(role, db => db.productions.put(each("faust", "new"), longer)) == is_manager
+  expect is_allowed(role, db => db.shows.put("tuesday", monday())) == is_manager
+  expect is_allowed(role, db => db.slips.put(("monday", 2, 3), slip("CODE-B3"))) == is_manager
+}
+
+test "the seating doesn't change while there's a show" {
+  rearranged = Production { ..faust(), seating: Seating { rows: [3, 2], has_aisle: false } }
+  expect not is_allowed(:stage_manager, db => db.productions.put("faust", rearranged))
+  expect not is_allowed(:stage_manager, db => db.productions.remove("faust"))
+}
+
+test "a slip is for a seat at a show" {
+  key: SlipKey = each(("monday", 1, 3), ("monday", 3, 1), ("tuesday", 1, 1))
+  expect not is_allowed(:stage_manager, db => db.slips.put(key, slip("NEW")))
+}
+
+test "a slip keeps its code until its show is canceled" {
+  expect not is_allowed(:stage_manager, db => db.slips.put(("monday", 1, 1), slip("NEW")))
+  expect not is_allowed(:stage_manager, db => db.slips.remove(("monday", 1, 1)))
+}
+
+test "no two slips have the same code" {
+  expect starting_state().slips.has_conflict(("monday", 1, 2), slip("CODE-A1"))
+  expect not starting_state().slips.has_conflict(("monday", 1, 2), slip("NEW"))
 }

@@ -1,0 +1,135 @@
+// A production's shows, and the slips that are printed for each.
+import calls { Seen }
+import time
+import server/backend { After, Now, Tx, User }
+import server/private_rows { Private }
+import ../share/seating { Seat, Seating }
+import ./access
+import ./codes
+import ./prague
+import ./state { Show, slip_key, State }
+
+// A show as someone saw it when they chose to move or cancel it.
+pub data Booking { key id: Text, starts: Moment }
+
+pub type Stage = upcoming | playing | over
+
+pub data ListedShow { booking: Booking, stage: Stage, slips: Int }
+
+fn stage_of(show: Show, now: Moment) -> Stage {
+  if now < show.starts { :upcoming } else if now < show.ends { :playing } else { :over }
+}
+
+// The latest comes first.
+export query list(user: User, db: State, now: Now, production_id: Text) -> List<ListedShow> {
+  access.shows(db, user, production_id).reversed().map(((id, show)) => ListedShow {
+    booking: Booking { id, starts: show.starts },
+    stage: stage_of(show, now),
+    slips: db.slips.count_under(id),
+  })
+}
+
+export mutation schedule(
+  user: User,
+  production_id: Text,
+  date: time.Date,
+  clock: time.TimeOfDay,
+) -> After<NewShow, Text> {
+  access.permit(user, :manage)
+  After(NewShow { production_id, starts: prague.moment_at(date, clock), maker: codes.Maker() })
+}
+
+data NewShow { production_id: Text, starts: Moment, maker: codes.Maker }
+
+NewShow is backend.Change {
+  fn save(self, user: User, edit db: State, edit tx: Tx) -> Text {
+    production = access.production(db, user, @production_id, :manage)
+    if production.scenes.all(scene => scene.is_cut()) {
+      fail calls.invalid("Add the scenes first, so that the audience has something to tick.")
+    }
+
+    id = tx.new_id()
+    show = Show {
+      production_id: @production_id,
+      starts: @starts,
+      ends: @starts + 1m * production.minutes,
+    }
+
+    check_time(db, user, tx.now, id, show)
+    var maker = copy @maker
+    add_with_slips(edit db, id, show, production.seating, edit maker)
+    id
+  }
+}
+
+pub fn add_with_slips(
+  edit db: State,
+  id: Str,
+  show: Show,
+  seating: Seating,
+  edit maker: codes.Maker,
+) {
+  db.shows.insert(id, show)
+  for seat in seating.seats() {
+    var code = maker.next()
+    while db.slips.find(it => it.code, codes.fingerprint(code)) is not none { code = maker.next() }
+    db.slips.insert(slip_key(id, seat), Private(state.crew, code))
+  }
+}
+
+fn check_time(db: State, user: User, now: Moment, id: Str, show: Show) {
+  if show.starts <= now {
+    fail calls.invalid("That time has already passed.", field: "date")
+  }
+
+  for (other_id, other) in access.shows(db, user, show.production_id) {
+    if other_id != id and other.starts < show.ends and show.starts < other.ends {
+      fail calls.invalid(
+        "That overlaps the show at {prague.describe(other.starts)}.",
+        field: "clock",
+      )
+    }
+  }
+}
+
+fn show_to_change(db: State, user: User, seen: Seen<Booking>) -> Show {
+  id = seen.value.id
+  show = access.show(db, user, id, :manage)
+  seen.check_unchanged(Booking { id, starts: show.starts })
+  show
+}
+
+// The slips keep their codes.
+export mutation move(
+  user: User,
+  edit db: State,
+  edit tx: Tx,
+  seen: Seen<Booking>,
+  date: time.Date,
+  clock: time.TimeOfDay,
+) {
+  show = show_to_change(db, user, seen)
+  starts = prague.moment_at(date, clock)
+  moved = Show { ..show, starts, ends: starts + (show.ends - show.starts) }
+  check_time(db, user, tx.now, seen.value.id, moved)
+  db.shows.put(seen.value.id, moved)
+}
+
+export mutation cancel(user: User, edit db: State, seen: Seen<Booking>) {
+  _ = show_to_change(db, user, seen)
+  for key in db.slips.keys_in(:under(seen.value.id)) { db.slips.remove(key) }
+  db.shows.remove(seen.value.id)
+}
+
+pub data Slip { seat: Seat, code: Text }
+pub data Sheet { title: Text, starts: Moment, slips: List<Slip> }
+
+export query slips(user: User, db: State, show_id: Text) -> Sheet {
+  show = access.show(db, user, show_id, :print_slips)
+  Sheet {
+    title: access.production(db, user, show.production_id, :print_slips).title,
+    starts: show.starts,
+    slips: access.codes(db, user, show_id)
+      .map(((seat, code)) => Slip { seat, code: codes.printed(code) }),
+  }
+}

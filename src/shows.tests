@@ -1,0 +1,106 @@
+import calls { Edit }
+import server/scenarios { TestClient, wait }
+import ./account { manager }
+import ./main { play }
+import ./people { technician, usher }
+import ./productions { add_production }
+import ./scenes { add_faust }
+
+with scenarios
+
+// A scene begins on 1 March 2027, just after 10:00 in Prague.
+pub fn march(day: Int) -> time.Date { time.Date.of(2027, 3, day) else panic("that's a date") }
+
+pub fn at(hour: Int, minute: Int = 0) -> time.TimeOfDay {
+  time.TimeOfDay.of(hour, minute, 0) else panic("that's a time")
+}
+
+// Schedules a show for 20:00 on that day of March.
+pub fn add_show(boss: TestClient, production_id: Str, day: Int) -> Text {
+  boss.send(Server.shows.schedule(production_id, march(day), at(20)))
+}
+
+pub fn code_of(boss: TestClient, show_id: Str, label: Str) -> Text {
+  sheet = boss.send(Server.shows.slips(show_id))
+  (sheet.slips.first_where(slip => slip.seat.label() == label) else panic("no such seat")).code
+}
+
+pub fn latest(boss: TestClient, production_id: Str) -> Seen<Booking> {
+  Seen.of(boss.send(Server.shows.list(production_id))[0].booking)
+}
+
+test "each seat at each show gets a code of its own" {
+  play(() => {
+    boss = manager()
+    faust = add_faust(boss)
+    (monday, tuesday) = (add_show(boss, faust, 1), add_show(boss, faust, 2))
+    both =
+      boss.send(Server.shows.slips(monday)).slips + boss.send(Server.shows.slips(tuesday)).slips
+    expect both[..5].map(slip => slip.seat.label()) == ["A1", "A2", "B1", "B2", "B3"]
+    expect Set.of(both.map(slip => slip.code)).size == 10
+  })
+}
+
+test "front of house can read the codes, and a technician can't" {
+  play(() => {
+    boss = manager()
+    show = add_show(boss, add_faust(boss), 1)
+    expect code_of(usher(), show, "B2") == code_of(boss, show, "B2")
+    expect technician().send(Server.shows.slips(show)) fails e
+      and e.message == "Only front of house and stage managers can see the slips' codes."
+  })
+}
+
+test "a show needs scenes, and a time that's free and hasn't passed" {
+  play(() => {
+    boss = manager()
+    expect add_show(boss, add_production(boss, "Empty"), 1) fails e
+      and e.message.starts_with("Add the scenes first")
+
+    faust = add_faust(boss)
+    expect boss.send(Server.shows.schedule(faust, march(1), at(9, 59))) fails e
+      and e.message == "That time has already passed."
+    _ = add_show(boss, faust, 1)
+    for clock in [at(19, 1), at(20), at(20, 59)] {
+      expect boss.send(Server.shows.schedule(faust, march(1), clock)) fails e
+        and e.message == "That overlaps the show at 20:00 on 1 March."
+    }
+
+    _ = boss.send(Server.shows.schedule(faust, march(1), at(21)))
+    _ = boss.send(Server.shows.schedule(faust, march(1), at(19)))
+    wait(10h)
+    expect boss.send(Server.shows.list(faust)).map(show => show.stage)
+      == [:upcoming, :playing, :over]
+  })
+}
+
+test "a show that's moved keeps its codes, and can't be canceled from a screen that's behind" {
+  play(() => {
+    boss = manager()
+    faust = add_faust(boss)
+    show = add_show(boss, faust, 1)
+    (code, as_it_was) = (code_of(boss, show, "A1"), latest(boss, faust))
+    expect boss.send(Server.shows.move(as_it_was, march(1), at(8))) fails e
+      and e.message == "That time has already passed."
+    boss.send(Server.shows.move(as_it_was, march(1), at(20, 30)))
+    expect code_of(boss, show, "A1") == code
+    expect boss.send(Server.shows.cancel(as_it_was)) fails e and e.code == "changed_elsewhere"
+    boss.send(Server.shows.cancel(latest(boss, faust)))
+    expect boss.send(Server.shows.list(faust)).is_empty()
+    expect scenarios.stored_rows("slips").is_empty()
+  })
+}
+
+test "the seating is fixed while there's a show" {
+  play(() => {
+    boss = manager()
+    faust = add_faust(boss)
+    _ = add_show(boss, faust, 1)
+    seating = boss.send(Server.productions.seating_of(faust))
+    change =
+      Server.productions.change_seating(faust, Edit.of(seating, Seating { ..seating, rows: [4] }))
+    expect boss.send(change) fails e and e.message.starts_with("The seating is fixed")
+    boss.send(Server.shows.cancel(latest(boss, faust)))
+    expect boss.send(change).rows == [4]
+  })
+}
