@@ -63,3 +63,19 @@ h2 { font-size: 1.25rem }
 
 .wording { display: grid; flex: 1; min-width: 0; overflow-wrap: anywhere }
 .wording b { font-weight: 600 }
+
+.field-pair { display: grid; grid-template-columns: 1fr 1fr; gap: 0.75rem }
+.show-actions { flex-wrap: nowrap; justify-content: end }
+
+/* Program slips, which look the same on the screen as on paper. */
+.slips { display: grid; grid-template-columns: repeat(auto-fill, minmax(58mm, 1fr)); padding: 0; list-style: none; color: #111 }
+.slips li { display: grid; gap: 2mm; margin: 0; padding: 4mm; border: 0.5px dashed #888; background: #fff; font-size: 9pt; line-height: 1.3; break-inside: avoid; overflow-wrap: anywhere }
+.slips header { display: flex; justify-content: space-between; gap: 2mm }
+.slips header b { display: block; font: 600 11pt var(--font-heading) }
+.slips header strong { font-size: 18pt; line-height: 1; white-space: nowrap }
+.slips small { color: #444; font-size: 8pt }
+.slips code { padding: 1.5mm; border: 1px solid #111; background: none; color: inherit; font-size: 14pt; font-weight: 700; letter-spacing: 0.08em; text-align: center }
+
+@media print {
+  .screen-only, .shell:has(.slips) :is(.production-bar, .shell > header) { display: none }
+}

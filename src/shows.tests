@@ -1,6 +1,7 @@
 import calls { Edit }
+import test_tabs { css, open_blank_tab }
 import server/scenarios { TestClient, wait }
-import ./account { manager }
+import ./account { manager, sign_in_by_form }
 import ./main { play }
 import ./people { technician, usher }
 import ./productions { add_production }
@@ -91,16 +92,71 @@ test "a show that's moved keeps its codes, and can't be canceled from a screen t
   })
 }
 
-test "the seating is fixed while there's a show" {
+test "the seating is fixed while there's a show" with test_tabs {
   play(() => {
     boss = manager()
     faust = add_faust(boss)
     _ = add_show(boss, faust, 1)
+    expect not boss.open_tab("/crew/{faust}/setup").is_visible("Save seating")
     seating = boss.send(Server.productions.seating_of(faust))
     change =
       Server.productions.change_seating(faust, Edit.of(seating, Seating { ..seating, rows: [4] }))
     expect boss.send(change) fails e and e.message.starts_with("The seating is fixed")
     boss.send(Server.shows.cancel(latest(boss, faust)))
     expect boss.send(change).rows == [4]
+  })
+}
+
+// ## Through the page
+
+test "a stage manager abroad schedules, moves and cancels shows by Prague's clock" with test_tabs {
+  play(() => {
+    tab = open_blank_tab()
+    tab.set_time_zone("America/New_York")
+    tab.visit("/crew/{add_faust(manager())}/shows")
+    sign_in_by_form(tab, "admin", "a-password")
+    expect tab.has_text(css("main"), "No shows have been scheduled.")
+    tab.click("Schedule a show")
+    tab.type("Date", "2027-03-27")
+    tab.type("Time in Prague", "19:30")
+    tab.click("Schedule")
+
+    // The next day is suggested, at the same time although the clocks change that night.
+    tab.click("Schedule a show")
+    tab.click("Schedule")
+    expect tab.texts(css("tbody tr > :first-child"))
+      == ["Sun 28 Mar 2027, 19:30", "Sat 27 Mar 2027, 19:30"]
+
+    tab.click("Change Sat 27 Mar 2027, 19:30")
+    tab.click("Move to another time")
+    tab.type("Time in Prague", "17:00")
+    tab.click("Move")
+    tab.click("Change Sun 28 Mar 2027, 19:30")
+    tab.click("Cancel this show")
+    tab.click("Cancel the show")
+    expect tab.texts(css("tbody tr > :first-child")) == ["Sat 27 Mar 2027, 17:00"]
+  })
+}
+
+test "front of house print each seat's code on its slip, and can't change the show" with test_tabs {
+  play(() => {
+    boss = manager()
+    faust = add_faust(boss)
+    (show, una) = (add_show(boss, faust, 1), usher())
+    tab = una.open_tab("/crew/{faust}/shows")
+    expect not tab.is_visible("Schedule a show")
+      and not tab.is_visible("Change Mon 1 Mar 2027, 20:00")
+    expect add_show(una, faust, 2) fails e and e.kind is :forbidden
+    expect una.send(Server.shows.move(latest(una, faust), march(2), at(20))) fails e
+      and e.kind is :forbidden
+    expect una.send(Server.shows.cancel(latest(una, faust))) fails e and e.kind is :forbidden
+
+    tab.click("Slips for Mon 1 Mar 2027, 20:00")
+    seats: List<Text> = ["A1", "A2", "B1", "B2", "B3"]
+    expect tab.texts(css(".slips strong")) == seats
+    expect tab.texts(css(".slips code")) == seats.map(seat => code_of(boss, show, seat))
+    expect not technician()
+      .open_tab("/crew/{faust}/shows")
+      .is_visible("Slips for Mon 1 Mar 2027, 20:00")
   })
 }

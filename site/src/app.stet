@@ -7,7 +7,9 @@ import ./people_screen
 import ./productions_screen
 import ./reset_screens
 import ./setup_screen
+import ./shows_screen
 import ./sign_in { SignInForm }
+import ./slips_screen
 
 const config = site.Config { language: "en-GB" }
 

@@ -20,6 +20,9 @@ pub view InProduction(
       if @production.is_archived { <span class="badge">"Archived"</span> }
     </h1>
     <nav aria-label="This production">
+      <a href="/crew/{production_id}/shows" aria-current={if @part == "shows" { "page" }}>
+        <Icon name={icons.calendar_days}/>"Shows"
+      </a>
       if @me.allowed.has(:manage) {
         <a href="/crew/{production_id}/setup" aria-current={if @part == "setup" { "page" }}>
           <Icon name={icons.settings_2}/>"Set-up"

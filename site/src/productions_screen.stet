@@ -43,7 +43,7 @@ view ProductionsScreen() at "/crew" in Backstage {
 
 view ProductionCard(production: Listed) {
   <li class="card production">
-    <h2><a href="/crew/{production.id}/setup">{production.details.title}</a></h2>
+    <h2><a href="/crew/{production.id}/shows">{production.details.title}</a></h2>
     <small class="muted">
       "{production.details.minutes} minutes · {production.capacity} seats"
     </small>

@@ -3,15 +3,17 @@ import editing { Draft }
 import widgets/toasts
 import ../../src/productions { Listed }
 import ../../src/scenes
+import ../../src/shows
 import ./layout { Field }
 import ./production_layout { InProduction }
 import ./running_order { RunningOrder }
-import ./seating_form { SeatingForm }
+import ./seating_form { SeatingForm, SeatingPlan }
 
 view SetupScreen(production_id: Text) at "/crew/{production_id}/setup" in InProduction {
   live production = await Server.productions.one(production_id)
   live seating = await Server.productions.seating_of(production_id)
   live all_scenes = await Server.scenes.list(production_id)
+  live all_shows = await Server.shows.list(production_id)
 
   <div class="columns top">
     <div class="stack">
@@ -20,7 +22,16 @@ view SetupScreen(production_id: Text) at "/crew/{production_id}/setup" in InProd
     </div>
     <section class="card stack">
       <h2>"Seating"</h2>
-      <SeatingForm production_id={production_id} saved={@seating}/>
+      if @all_shows.is_empty() {
+        <SeatingForm production_id={production_id} saved={@seating}/>
+        <p class="muted">
+          "Check this before you " <a href="/crew/{production_id}/shows">"schedule a show"</a>
+          ", since it's fixed from then on."
+        </p>
+      } else {
+        <SeatingPlan seating={@seating}/>
+        <p class="muted">"The seating is fixed, since slips have been made for these seats."</p>
+      }
     </section>
   </div>
 }

@@ -1,0 +1,31 @@
+// Dates and times as the theater's clock shows them, wherever the reader is.
+import locale
+import time
+import ../../share/theater { time_zone }
+import ./layout { Field }
+
+pub fn day(moment: Moment) -> Text { locale.moment_date(moment, :month_and_day, zone: time_zone) }
+
+pub fn day_and_time(moment: Moment) -> Text {
+  weekday = locale.moment_date(moment, :short_weekday, zone: time_zone)
+  date = locale.moment_date(moment, zone: time_zone)
+  "{weekday} {date}, {locale.moment_time(moment, zone: time_zone)}"
+}
+
+pub fn date_at(moment: Moment) -> time.Date {
+  locale.local_date(moment, zone: time_zone) else time.date(moment)
+}
+
+// As a time field takes it, such as 20:00.
+pub fn clock_at(moment: Moment) -> Text {
+  clock = time.time_of_day(moment + (locale.utc_offset(moment, zone: time_zone) else 0s))
+  "{clock.hour.zero_pad(2)}:{clock.minute.zero_pad(2)}"
+}
+
+// The fields for a mutation's `date` and `clock`.
+pub view TimeFields(date: time.Date, clock: Str) {
+  <div class="field-pair">
+    <Field label="Date" name="date" type="date" value="{date}" required/>
+    <Field label="Time in Prague" name="clock" type="time" value={clock} required/>
+  </div>
+}
