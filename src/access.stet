@@ -4,9 +4,10 @@ import calls
 import server/backend { User }
 import server/private_rows { Private }
 import ../share/seating { Seat }
+import ./codes
 import ./roles
 import ./roles { Action }
-import ./state { Production, seat_of, Show, State }
+import ./state { Production, seat_of, Show, SlipKey, State }
 
 // The page asks for this too, so that it offers only what the server would allow.
 pub fn allowed(user: User) -> List<Action> {
@@ -47,12 +48,25 @@ pub fn show(db: State, user: User, id: Str, action: Action) -> Show {
   db.shows.get(id) else fail calls.not_found("That show has been canceled.")
 }
 
-pub fn codes(db: State, user: User, show_id: Str) -> List<(Seat, Text)> {
+pub fn slip_codes(db: State, user: User, show_id: Str) -> List<(Seat, Text)> {
   // A technician who had the codes could fill in forms about their own work.
   claim if succeeds { roles.with_rank(user.role) is not :technician }
 
   permit(user, :print_slips)
   db.slips.all().under(show_id).map(row => (seat_of(row.key()), unwrapped(row.value())))
+}
+
+pub data HeldSlip { key: SlipKey, show: Show, production: Production }
+
+// This is all that a visitor can get at, and only for a code that they hold.
+pub fn slip_with_code(db: State, typed: Str) -> HeldSlip {
+  code = codes.parse(typed)
+    else fail calls.invalid("A code has ten letters and digits. Check your slip.", field: "code")
+  (key, _) = db.slips.find(it => it.code, codes.fingerprint(code))
+    else fail calls.invalid("We don't know that code. Check it against your slip.", field: "code")
+  its_show = db.shows.get(key.0) else panic("a show's slips are removed with it")
+  its_production = db.productions.get(its_show.production_id) else panic("productions are kept")
+  HeldSlip { key, show: its_show, production: its_production }
 }
 
 fn unwrapped<T: Copy + Owned>(stored: Private<T>) -> T {

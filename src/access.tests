@@ -1,11 +1,12 @@
 import server/access_test { Customer }
-import server/scenarios { anonymous }
+import server/scenarios { anonymous, wait }
 import server/two_worlds
 import ./account { manager }
 import ./main { play }
 import ./people { invited, technician, usher }
-import ./scenes { add_faust }
-import ./shows { add_show }
+import ./questionnaire { report }
+import ./scenes { add_faust, fish }
+import ./shows { add_show, code_of }
 
 // The crew all work on the same data, so this tests what each role is refused. It finds each export
 // by itself, including any that's added later.
@@ -15,7 +16,7 @@ test "each role is refused whatever it isn't listed for" with scenarios {
 }
 
 const for_anyone = """
-  /_calls/account/sign_in /_calls/reset/* /_calls/session /_calls/sign_out
+  /_calls/account/sign_in /_calls/reset/* /_calls/questionnaire/* /_calls/session /_calls/sign_out
   """
 
 const for_all_crew = """
@@ -30,7 +31,12 @@ fn set_up_crew(name: Str) -> Customer {
   (boss, tom, una) = (manager(), technician("tom-{name}"), usher("una-{name}"))
   (leaver, leaver_id) = invited("left-{name}", :stage_manager)
   boss.send(Server.people.set_disabled(leaver_id, true))
-  _ = add_show(boss, add_faust(boss), 20)
+  faust = add_faust(boss)
+  day = if name == access_test.names[0] { 1 } else { 2 }
+  (show, _) = (add_show(boss, faust, day), add_show(boss, faust, 20))
+  wait(24h)
+  _ = una.send(Server.questionnaire.open(code_of(boss, show, "A1")))
+  report(boss, show, "B1", [fish])
   Customer {
     people: [boss, copy tom, copy una],
     refused: [

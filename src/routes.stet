@@ -5,6 +5,7 @@ import ./account
 import ./account_mail
 import ./people
 import ./productions
+import ./questionnaire
 import ./reset
 import ./scenes
 import ./shows
@@ -21,6 +22,7 @@ pub fn add(edit router: backend.Router) {
   account.add_routes(edit router)
   people.add_routes(edit router)
   productions.add_routes(edit router)
+  questionnaire.add_routes(edit router)
   reset.add_routes(edit router)
   scenes.add_routes(edit router)
   shows.add_routes(edit router)

@@ -14,7 +14,7 @@ pub data Booking { key id: Text, starts: Moment }
 
 pub type Stage = upcoming | playing | over
 
-pub data ListedShow { booking: Booking, stage: Stage, slips: Int }
+pub data ListedShow { booking: Booking, stage: Stage, slips: Int, forms: Int }
 
 fn stage_of(show: Show, now: Moment) -> Stage {
   if now < show.starts { :upcoming } else if now < show.ends { :playing } else { :over }
@@ -26,6 +26,7 @@ export query list(user: User, db: State, now: Now, production_id: Text) -> List<
     booking: Booking { id, starts: show.starts },
     stage: stage_of(show, now),
     slips: db.slips.count_under(id),
+    forms: db.forms.count_under(id),
   })
 }
 
@@ -96,6 +97,10 @@ fn show_to_change(db: State, user: User, seen: Seen<Booking>) -> Show {
   id = seen.value.id
   show = access.show(db, user, id, :manage)
   seen.check_unchanged(Booking { id, starts: show.starts })
+  if db.forms.count_under(id) > 0 {
+    fail calls.invalid("Forms have come back from that show, so it can't be moved or canceled.")
+  }
+
   show
 }
 
@@ -129,7 +134,7 @@ export query slips(user: User, db: State, show_id: Text) -> Sheet {
   Sheet {
     title: access.production(db, user, show.production_id, :print_slips).title,
     starts: show.starts,
-    slips: access.codes(db, user, show_id)
+    slips: access.slip_codes(db, user, show_id)
       .map(((seat, code)) => Slip { seat, code: codes.printed(code) }),
   }
 }

@@ -48,6 +48,13 @@ pub SlipIndexes is store.Indexes<SlipKey, Private<Text>> {
   }
 }
 
+pub type Remark = Text where it.char_count() <= 200, "Keep it to 200 characters."
+
+pub data Sighting { scene_id: Int, note: Remark }
+
+// `asked` has the scenes that were played at the form's show. It says nothing about any other.
+pub data Form { asked: List<Int>, sightings: List<Sighting> }
+
 // The owner of every private row. access.stet says which of the crew may look inside.
 pub const crew = "crew"
 
@@ -59,6 +66,9 @@ pub type State {
 
   // Each slip's code.
   pub slips: store.Table<SlipKey, Private<Text>, store.InMemory, SlipIndexes> = store.Table(),
+
+  // A form has its slip's key, so there's only room for one from each.
+  pub forms: store.Table<SlipKey, Private<Form>> = store.Table(),
 }
 
 pub State is store.Tables
@@ -83,7 +93,7 @@ pub State is saved_state.Stored {
   // This runs after every change, whichever mutation made it. If a rule is broken, nothing is
   // saved.
   fn rules(before: State, after: State, edit tx: saved_state.Tx) {
-    State { names, productions, shows, slips } = after
+    State { names, productions, shows, slips, forms } = after
     is_manager = may(tx, :manage)
 
     only_own_name = names.all_changes(before.names, (member_id, _, _) => member_id == tx.user_id)
@@ -109,6 +119,18 @@ pub State is saved_state.Stored {
     })
 
     tx.guard_rule("a slip keeps its code until its show is canceled", code_stays)
+
+    forms_stay = forms.all_old_rows(before.forms, _ => false)
+    tx.guard_rule("a form that has been returned is never changed or removed", forms_stay)
+
+    is_after_show = forms.all_changes(before.forms, (key, _, _) => {
+      slips.has(key) and shows.get(key.0) is some(show) and show.ends <= tx.now
+    })
+
+    tx.guard_rule("a form needs a slip, for a show that has ended", is_after_show)
+
+    show_stays = shows.all_changes(before.shows, (id, _, _) => before.forms.count_under(id) == 0)
+    tx.guard_rule("a show isn't moved or canceled once a form is back", show_stays)
   }
 }
 

@@ -10,6 +10,10 @@ fn starting_state() -> State {
   start.productions.insert("faust", faust())
   start.shows.insert("monday", monday())
   start.slips.insert(("monday", 1, 1), slip("CODE-A1"))
+  start.slips.insert(("monday", 2, 1), slip("CODE-B1"))
+  start.forms.insert(("monday", 2, 1), form([1]))
+  start.shows.insert("playing", Show { ..monday(), ends: Moment.epoch() + 1ms })
+  start.slips.insert(("playing", 1, 1), slip("CODE-LATER"))
   start
 }
 
@@ -17,6 +21,8 @@ fn starting_state() -> State {
 fn monday() -> Show {
   Show { production_id: "faust", starts: Moment.epoch() - 2h, ends: Moment.epoch() - 1h }
 }
+
+fn form(asked: List<Int>) -> Private<Form> { Private(crew, Form { asked, sightings: [] }) }
 
 fn slip(code: Str) -> Private<Text> { Private(crew, Text(code)) }
 
@@ -65,4 +71,23 @@ test "a slip keeps its code until its show is canceled" {
 test "no two slips have the same code" {
   expect starting_state().slips.has_conflict(("monday", 1, 2), slip("CODE-A1"))
   expect not starting_state().slips.has_conflict(("monday", 1, 2), slip("NEW"))
+}
+
+test "a form that has been returned is never changed or removed" {
+  role: Role? = each(none, :stage_manager)
+  expect not is_allowed(role, db => db.forms.put(("monday", 2, 1), form([2])))
+  expect not is_allowed(role, db => db.forms.remove(("monday", 2, 1)))
+}
+
+test "a form needs a slip, for a show that has ended" {
+  expect is_allowed(none, db => db.forms.put(("monday", 1, 1), form([1])))
+  expect not is_allowed(none, db => db.forms.put(("monday", 1, 2), form([1])))
+  expect not is_allowed(none, db => db.forms.put(("playing", 1, 1), form([1])))
+}
+
+test "a show isn't moved or canceled once a form is back" {
+  moved = Show { ..monday(), starts: Moment.epoch() - 3h }
+  expect is_allowed(:stage_manager, db => db.shows.put("playing", moved))
+  expect not is_allowed(:stage_manager, db => db.shows.put("monday", moved))
+  expect not is_allowed(:stage_manager, db => db.shows.remove("monday"))
 }

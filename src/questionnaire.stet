@@ -1,0 +1,68 @@
+// What the audience calls. A visitor has no account, and their slip's code is all that lets them
+// in.
+import calls
+import server/backend { Now, Tx, User }
+import server/private_rows { Private }
+import ../share/seating { Seat }
+import ./access
+import ./prague
+import ./scene { Scene, Wording }
+import ./state { Form, Production, seat_of, Show, Sighting, SlipKey, State }
+
+pub data Question { key scene_id: Int, wording: Wording }
+
+pub data Questionnaire { title: Text, starts: Moment, seat: Seat, questions: List<Question> }
+
+export query open(_user: User?, db: State, now: Now, code: Text) -> Questionnaire by anyone {
+  slip = access.slip_with_code(db, code)
+  check_usable(db, slip.key, slip.show, now)
+  Questionnaire {
+    title: slip.production.title,
+    starts: slip.show.starts,
+    seat: seat_of(slip.key),
+    questions: scenes_played(slip.production, slip.show)
+      .map(scene => Question { scene_id: scene.id, wording: scene.wording }),
+  }
+}
+
+// `sightings` has the scenes that were ticked, and is empty if nobody was seen.
+export mutation send(
+  _user: User?,
+  edit db: State,
+  edit tx: Tx,
+  code: Text,
+  sightings: List<Sighting>,
+) by anyone {
+  slip = access.slip_with_code(db, code)
+  check_usable(db, slip.key, slip.show, tx.now)
+  asked = scenes_played(slip.production, slip.show).map(scene => scene.id)
+  if not sightings.all(sighting => asked.has(sighting.scene_id)) {
+    fail calls.invalid("One of those scenes wasn't played at your show.")
+  }
+
+  if Set.of(sightings.map(sighting => sighting.scene_id)).size < sightings.size {
+    fail calls.invalid("A scene can only be ticked once.")
+  }
+
+  db.forms.insert(slip.key, Private(state.crew, Form { asked, sightings }))
+}
+
+fn check_usable(db: State, key: SlipKey, show: Show, now: Moment) {
+  // The store's rules would all hold if every form were refused, so this says when one isn't.
+  claim succeeds == (db.forms.row(key) is none and now >= show.ends)
+
+  if db.forms.has(key) {
+    fail calls.invalid("That code has already been used. Each slip works once.", field: "code")
+  }
+
+  if now < show.ends {
+    fail calls.invalid(
+      "Enjoy the show first! That code works from {prague.describe(show.ends)}.",
+      field: "code",
+    )
+  }
+}
+
+fn scenes_played(production: Production, show: Show) -> List<Scene> {
+  production.scenes.filter(scene => scene.is_played_at(show.starts))
+}
