@@ -52,14 +52,11 @@ fn check_usable(db: State, key: SlipKey, show: Show, now: Moment) {
   claim succeeds == (db.forms.row(key) is none and now >= show.ends)
 
   if db.forms.has(key) {
-    fail calls.invalid("That code has already been used. Each slip works once.", field: "code")
+    fail calls.invalid("That code has already been used. Each slip works once.")
   }
 
   if now < show.ends {
-    fail calls.invalid(
-      "Enjoy the show first! That code works from {prague.describe(show.ends)}.",
-      field: "code",
-    )
+    fail calls.invalid("Enjoy the show first! That code works from {prague.describe(show.ends)}.")
   }
 }
 

@@ -1,4 +1,5 @@
 import tasks
+import test_tabs { BrowserTab, css, open_tab }
 import server/scenarios { anonymous, kill, start, stored_rows, TestClient, wait }
 import ./account { manager }
 import ./main { play }
@@ -117,5 +118,85 @@ test "a canceled show's codes stop working, and a show with a form back stays as
     for call in [Server.shows.cancel(seen), Server.shows.move(seen, march(9), at(20))] {
       expect boss.send(call) fails e and e.message.starts_with("Forms have come back")
     }
+  })
+}
+
+// ## Through the page
+
+fn enter(tab: BrowserTab, code: Str) {
+  tab.type("The code on your program slip", code)
+  tab.click("Continue")
+}
+
+test "a visitor mistypes their code, corrects it and ticks two scenes" with test_tabs {
+  play(() => {
+    (code, tab) = (usable_code(), open_tab("/"))
+    enter(tab, "ABC")
+    expect tab.is_visible("A code has ten letters and digits. Check your slip.")
+    enter(tab, "AAAAA-AAAAA")
+    expect tab.is_visible("We don't know that code. Check it against your slip.")
+    enter(tab, code.lower_ascii().replace("-", " "))
+    expect tab.texts(css(".ticket b")) == ["Faust", "B2"]
+    expect tab.is_visible("Mon 1 Mar 2027, 20:00")
+    expect tab.texts(css(".ticks b")) == ["Fish", "Clock", "Moon"]
+
+    for scene in ["Fish", "Clock", "Moon", "Clock"] { tab.click(scene) }
+    tab.click("Send 2 sightings")
+    expect tab.is_visible("Thank you, seat B2")
+    tab.click("Enter another slip's code")
+    enter(tab, code)
+    expect tab.is_visible(used)
+  })
+}
+
+test "a visitor is thanked, and their form counts once, whatever the network does" with test_tabs {
+  play(() => {
+    (code, tab) = (usable_code(), open_tab("/"))
+    enter(tab, code)
+    tab.set_network(each(:lost_request(1), :lost_reply(1), :repeat(5s)))
+    tab.click("Send: I saw nobody")
+    wait(45s)
+    expect tab.is_visible("Thank you, seat B2") and stored_rows("forms").size == 1
+  })
+}
+
+test "a visitor whose code was used meanwhile is told so" with test_tabs {
+  play(() => {
+    (code, tab) = (usable_code(), open_tab("/"))
+    enter(tab, code)
+    anonymous().send(Server.questionnaire.send(code, []))
+    tab.click("Send: I saw nobody")
+    expect tab.is_visible(used)
+  })
+}
+
+test "the next visitor at a shared device finds nothing of the last one's" with test_tabs {
+  play(() => {
+    (code, tab) = (usable_code(), open_tab("/"))
+    enter(tab, code)
+    tab.click("Fish")
+    tab.type("What gave them away in Fish?", "A white wrist")
+    tab.reload()
+    expect tab.value("The code on your program slip") == "" and not tab.screen().contains("wrist")
+    enter(tab, code)
+    expect not tab.is_checked("Fish") and not tab.screen().contains("wrist")
+  })
+}
+
+test "the crew watch the forms come back, and see which slips are used" with test_tabs {
+  play(() => {
+    boss = manager()
+    faust = add_faust(boss)
+    (monday, _) = (add_show(boss, faust, 1), add_show(boss, faust, 2))
+    wait(11h)
+    tab = boss.open_tab("/crew/{faust}/shows")
+    report(boss, monday, "A2", [])
+    report(boss, monday, "B3", [fish])
+    wait(3s)
+    expect tab.texts(css(".forms-back")) == ["0 of 5", "2 of 5"]
+    expect tab.texts(css("tbody .status")) == ["Opens after the show", "Open"]
+    expect tab.is_disabled("Change Mon 1 Mar 2027, 20:00")
+    tab.click("Slips for Mon 1 Mar 2027, 20:00")
+    expect tab.texts(css(".used strong")) == ["A2", "B3"]
   })
 }

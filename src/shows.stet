@@ -126,7 +126,7 @@ export mutation cancel(user: User, edit db: State, seen: Seen<Booking>) {
   db.shows.remove(seen.value.id)
 }
 
-pub data Slip { seat: Seat, code: Text }
+pub data Slip { seat: Seat, code: Text, is_used: Bool }
 pub data Sheet { title: Text, starts: Moment, slips: List<Slip> }
 
 export query slips(user: User, db: State, show_id: Text) -> Sheet {
@@ -134,7 +134,10 @@ export query slips(user: User, db: State, show_id: Text) -> Sheet {
   Sheet {
     title: access.production(db, user, show.production_id, :print_slips).title,
     starts: show.starts,
-    slips: access.slip_codes(db, user, show_id)
-      .map(((seat, code)) => Slip { seat, code: codes.printed(code) }),
+    slips: access.slip_codes(db, user, show_id).map(((seat, code)) => Slip {
+      seat,
+      code: codes.printed(code),
+      is_used: db.forms.has(slip_key(show_id, seat)),
+    }),
   }
 }

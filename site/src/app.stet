@@ -3,6 +3,7 @@ import calls { CallError }
 import site
 import ./layout { Foyer }
 import ./account_screen
+import ./audience_screen
 import ./people_screen
 import ./productions_screen
 import ./reset_screens

@@ -10,11 +10,17 @@ import ../../src/shows { Booking, ListedShow, Stage }
 import ./prague_time { clock_at, date_at, day_and_time, TimeFields }
 import ./production_layout { InProduction }
 
-data Row { id: Text, starts: Moment, stage: Stage, slips: Int }
+data Row { id: Text, starts: Moment, stage: Stage, slips: Int, forms: Int }
 Row is fields.Fields
 
 fn Row.new(show: ListedShow) -> Row {
-  Row { id: show.booking.id, starts: show.booking.starts, stage: show.stage, slips: show.slips }
+  Row {
+    id: show.booking.id,
+    starts: show.booking.starts,
+    stage: show.stage,
+    slips: show.slips,
+    forms: show.forms,
+  }
 }
 
 fn Row.booking(self) -> Booking { Booking { id: @id, starts: @starts } }
@@ -25,7 +31,7 @@ view ShowsScreen(production_id: Text) at "/crew/{production_id}/shows" in InProd
   live columns = [
     data_table.column("starts", "Show"),
     data_table.column("stage", "Questionnaire"),
-    data_table.column("slips", "Slips"),
+    data_table.column("forms", "Forms back"),
     data_table.actions_column("Actions", width: 190),
   ]
   live table =
@@ -48,7 +54,7 @@ view ShowsScreen(production_id: Text) at "/crew/{production_id}/shows" in InProd
       match field {
         "starts" => "{day_and_time(row.starts)}"
         "stage" => <StageBadge stage={row.stage}/>
-        "slips" => "{row.slips}"
+        "forms" => <FormsBack row={row}/>
         else => <ShowActions production_id={production_id} row={row} me={@me}/>
       }
     }
@@ -69,6 +75,13 @@ view StageBadge(stage: Stage) {
     :playing => <span class="status warning">"On stage now"</span>
     :over => <span class="status success">"Open"</span>
   }
+}
+
+view FormsBack(row: Row) {
+  <span class="forms-back">
+    <progress value={row.forms} max={row.slips} aria-hidden="true"></progress>
+    <span>"{row.forms} of {row.slips}"</span>
+  </span>
 }
 
 view ShowActions(production_id: Text, row: Row, me: account.Me) {
@@ -98,7 +111,7 @@ view ShowActions(production_id: Text, row: Row, me: account.Me) {
       </a>
     }
     if me.allowed.has(:manage) {
-      <menus.Menu class="ghost icon small" aria-label="Change {@when}">
+      <menus.Menu class="ghost icon small" aria-label="Change {@when}" disabled={row.forms > 0}>
         view label() { <Icon name={icons.ellipsis}/> }
         <menus.MenuItem on.click={@is_moving = true}>"Move to another time"</menus.MenuItem>
         <menus.MenuItem on.click={await cancel()}>"Cancel this show"</menus.MenuItem>

@@ -31,12 +31,12 @@ view SlipsScreen(
 }
 
 view PrintedSlip(sheet: Sheet, slip: Slip, address: Str) {
-  <li>
+  <li class.used={slip.is_used}>
     <header>
       <div><b>{sheet.title}</b><small>{day_and_time(sheet.starts)}</small></div>
       <strong>{slip.seat.label()}</strong>
     </header>
     <p>"Did you spot anyone in the dark? After the show, tell us at " <b>{address}</b></p>
-    <code>{slip.code}</code>
+    if slip.is_used { <code><s>{slip.code}</s> " used"</code> } else { <code>{slip.code}</code> }
   </li>
 }
