@@ -7,7 +7,7 @@ import ../share/seating { Seat }
 import ./codes
 import ./roles
 import ./roles { Action }
-import ./state { Production, seat_of, Show, SlipKey, State }
+import ./state { LightingChange, Production, seat_of, Show, SlipKey, State }
 
 // The page asks for this too, so that it offers only what the server would allow.
 pub fn allowed(user: User) -> List<Action> {
@@ -54,6 +54,27 @@ pub fn slip_codes(db: State, user: User, show_id: Str) -> List<(Seat, Text)> {
 
   permit(user, :print_slips)
   db.slips.all().under(show_id).map(row => (seat_of(row.key()), unwrapped(row.value())))
+}
+
+// A production's changes, in the order that they take effect. It includes those that are withdrawn.
+pub fn lighting_log(db: State, user: User, production_id: Str) -> List<(Text, LightingChange)> {
+  permit(user, :see_sightings)
+  all = db.lighting.all().under(production_id).map(row => (row.key().1, row.value()))
+  all.sorted_by(((_, change)) => change.effective)
+}
+
+pub fn may_withdraw(user: User, change: LightingChange) -> Bool {
+  change.author_id == user.id or roles.with_rank(user.role).may(:manage)
+}
+
+pub fn change_to_withdraw(db: State, user: User, production_id: Str, id: Str) -> LightingChange {
+  permit(user, :log_lighting)
+  change = db.lighting.get((production_id, id)) else fail calls.not_found("There's no such change.")
+  if not may_withdraw(user, change) {
+    fail calls.forbidden("Only its author or a stage manager can withdraw a change.")
+  }
+
+  change
 }
 
 pub data HeldSlip { key: SlipKey, show: Show, production: Production }

@@ -2,6 +2,7 @@ import server/access_test { Customer }
 import server/scenarios { anonymous, wait }
 import server/two_worlds
 import ./account { manager }
+import ./lighting { log_change }
 import ./main { play }
 import ./people { invited, technician, usher }
 import ./questionnaire { report }
@@ -25,7 +26,7 @@ const for_all_crew = """
   """
 
 const for_ushers = "{for_all_crew} /_calls/shows/slips"
-const for_technicians = "{for_all_crew}"
+const for_technicians = "{for_all_crew} /_calls/lighting/*"
 
 fn set_up_crew(name: Str) -> Customer {
   (boss, tom, una) = (manager(), technician("tom-{name}"), usher("una-{name}"))
@@ -37,6 +38,7 @@ fn set_up_crew(name: Str) -> Customer {
   wait(24h)
   _ = una.send(Server.questionnaire.open(code_of(boss, show, "A1")))
   report(boss, show, "B1", [fish])
+  _ = log_change(tom, faust, "Tubes for {name}", 1)
   Customer {
     people: [boss, copy tom, copy una],
     refused: [

@@ -55,6 +55,28 @@ pub data Sighting { scene_id: Int, note: Remark }
 // `asked` has the scenes that were played at the form's show. It says nothing about any other.
 pub data Form { asked: List<Int>, sightings: List<Sighting> }
 
+pub type Detail = Text where it.char_count() <= 1_000, "Keep the details to 1,000 characters."
+
+pub type Scope = every_scene | only(List<Int>)
+
+pub fn Scope.has(self, scene_id: Int) -> Bool {
+  match self {
+    :every_scene => true
+    :only(scene_ids) => scene_ids.has(scene_id)
+  }
+}
+
+// `effective` is when the lights were changed, which may be before or after it was `logged`.
+pub data LightingChange {
+  summary: Title,
+  detail: Detail,
+  scope: Scope,
+  effective: Moment,
+  author_id: Text,
+  logged: Moment,
+  withdrawn_by: Text? = none,
+}
+
 // The owner of every private row. access.stet says which of the crew may look inside.
 pub const crew = "crew"
 
@@ -69,6 +91,9 @@ pub type State {
 
   // A form has its slip's key, so there's only room for one from each.
   pub forms: store.Table<SlipKey, Private<Form>> = store.Table(),
+
+  // By production and id.
+  pub lighting: store.Table<(Text, Text), LightingChange> = store.Table(),
 }
 
 pub State is store.Tables
@@ -93,7 +118,7 @@ pub State is saved_state.Stored {
   // This runs after every change, whichever mutation made it. If a rule is broken, nothing is
   // saved.
   fn rules(before: State, after: State, edit tx: saved_state.Tx) {
-    State { names, productions, shows, slips, forms } = after
+    State { names, productions, shows, slips, forms, lighting } = after
     is_manager = may(tx, :manage)
 
     only_own_name = names.all_changes(before.names, (member_id, _, _) => member_id == tx.user_id)
@@ -131,6 +156,24 @@ pub State is saved_state.Stored {
 
     show_stays = shows.all_changes(before.shows, (id, _, _) => before.forms.count_under(id) == 0)
     tx.guard_rule("a show isn't moved or canceled once a form is back", show_stays)
+
+    is_own_entry = lighting.all_changes(before.lighting, (_, was, is_now) => {
+      was is not none or (is_now?.author_id == tx.user_id and may(tx, :log_lighting))
+    })
+
+    tx.guard_rule("a technician or a stage manager logs a change in their own name", is_own_entry)
+
+    is_only_withdrawn = lighting.all_changes(before.lighting, (_, was, is_now) => {
+      entry = was else return true
+      entry.withdrawn_by is none
+        and is_now == LightingChange { ..entry, withdrawn_by: tx.user_id }
+        and (is_manager or entry.author_id == tx.user_id)
+    })
+
+    tx.guard_rule(
+      "a change can only be withdrawn, by its author or a stage manager",
+      is_only_withdrawn,
+    )
   }
 }
 

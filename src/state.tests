@@ -14,7 +14,26 @@ fn starting_state() -> State {
   start.forms.insert(("monday", 2, 1), form([1]))
   start.shows.insert("playing", Show { ..monday(), ends: Moment.epoch() + 1ms })
   start.slips.insert(("playing", 1, 1), slip("CODE-LATER"))
+  start.lighting.insert(("faust", "anns"), change_by("ann"))
+  start.lighting.insert(("faust", "bos"), change_by("bo"))
+  start.lighting.insert(("faust", "withdrawn"), LightingChange {
+    ..change_by("ann"),
+    withdrawn_by: "bo",
+  })
+
   start
+}
+
+fn change_by(author_id: Str) -> LightingChange {
+  now = Moment.epoch()
+  LightingChange {
+    summary: "Tubes",
+    detail: "",
+    scope: :every_scene,
+    effective: now,
+    author_id,
+    logged: now,
+  }
 }
 
 // This ended an hour before the change that's being tested.
@@ -90,4 +109,24 @@ test "a show isn't moved or canceled once a form is back" {
   expect is_allowed(:stage_manager, db => db.shows.put("playing", moved))
   expect not is_allowed(:stage_manager, db => db.shows.put("monday", moved))
   expect not is_allowed(:stage_manager, db => db.shows.remove("monday"))
+}
+
+test "a technician or a stage manager logs a change in their own name" {
+  expect is_allowed(:technician, db => db.lighting.put(("faust", "new"), change_by("ann")))
+  expect not is_allowed(:stage_manager, db => db.lighting.put(("faust", "new"), change_by("bo")))
+  expect not is_allowed(:front_of_house, db => db.lighting.put(("faust", "new"), change_by("ann")))
+  expect not is_allowed(none, db => db.lighting.put(("faust", "new"), change_by("")))
+}
+
+test "a change can only be withdrawn, by its author or a stage manager" {
+  anns = LightingChange { ..change_by("ann"), withdrawn_by: "ann" }
+  bos = LightingChange { ..change_by("bo"), withdrawn_by: "ann" }
+  expect is_allowed(:technician, db => db.lighting.put(("faust", "anns"), anns))
+  expect is_allowed(:stage_manager, db => db.lighting.put(("faust", "bos"), bos))
+  expect not is_allowed(:technician, db => db.lighting.put(("faust", "bos"), bos))
+  expect not is_allowed(:stage_manager, db => db.lighting.put(("faust", "withdrawn"), anns))
+  expect not is_allowed(:stage_manager, db => db.lighting.remove(("faust", "anns")))
+
+  backdated = LightingChange { ..anns, effective: Moment.epoch() - 1h }
+  expect not is_allowed(:stage_manager, db => db.lighting.put(("faust", "anns"), backdated))
 }

@@ -4,6 +4,7 @@ import site
 import ./layout { Foyer }
 import ./account_screen
 import ./audience_screen
+import ./lighting_screen
 import ./people_screen
 import ./productions_screen
 import ./reset_screens

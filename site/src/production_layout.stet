@@ -20,6 +20,11 @@ pub view InProduction(
       if @production.is_archived { <span class="badge">"Archived"</span> }
     </h1>
     <nav aria-label="This production">
+      if @me.allowed.has(:see_sightings) {
+        <a href="/crew/{production_id}/lighting" aria-current={if @part == "lighting" { "page" }}>
+          <Icon name={icons.lightbulb}/>"Lighting"
+        </a>
+      }
       <a href="/crew/{production_id}/shows" aria-current={if @part == "shows" { "page" }}>
         <Icon name={icons.calendar_days}/>"Shows"
       </a>

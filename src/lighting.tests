@@ -1,0 +1,77 @@
+import test_tabs { css }
+import server/scenarios { TestClient, wait }
+import ./account { manager }
+import ./main { play }
+import ./people { technician, usher }
+import ./scenes { add_faust, fish }
+import ./shows { at, march }
+
+with scenarios
+
+// Logs a change that takes effect on that day of March, and returns its id.
+pub fn log_change(
+  author: TestClient,
+  production_id: Str,
+  summary: Title,
+  day: Int,
+  clock: time.TimeOfDay = at(12),
+  scope: Scope = :only([fish]),
+) -> Text {
+  author.send(Server.lighting.add(production_id, scope, summary, "", march(day), clock))
+  entries = author.send(Server.lighting.log(production_id))
+  (entries.first_where(entry => entry.summary == summary) else panic("it was just logged")).id
+}
+
+test "a technician logs changes, which are listed by when they take effect" with test_tabs {
+  play(() => {
+    tab = technician().open_tab("/crew/{add_faust(manager())}/lighting")
+    tab.type("What changed", "New tubes")
+    tab.click("Log the change")
+    expect tab.is_visible("Tick the scenes whose lighting changed.")
+    tab.click("Every scene")
+    tab.type("Date", "2027-03-05")
+    tab.click("Log the change")
+
+    tab.type("What changed", "Dimmed the left cannon")
+    tab.click("Moon")
+    tab.click("Fish")
+    tab.click("Log the change")
+    expect tab.texts(css(".log h3")) == ["New tubes", "Dimmed the left cannon"]
+    expect tab.texts(css(".log time")) == ["Fri 5 Mar 2027, 10:00", "Mon 1 Mar 2027, 10:00"]
+    expect tab.texts(css(".log .badge")) == ["Planned", "Every scene", "Fish", "Moon"]
+    expect tab.texts(css(".log small")) == ["Logged by tom on 1 Mar", "Logged by tom on 1 Mar"]
+  })
+}
+
+test "only its author or a stage manager can withdraw a change, and it stays in the log"
+    with test_tabs {
+  play(() => {
+    (boss, tom, ida) = (manager(), technician(), technician("ida"))
+    faust = add_faust(boss)
+    (tubes, drape) = (log_change(tom, faust, "Tubes", 1), log_change(tom, faust, "Drape", 2))
+    expect not ida.open_tab("/crew/{faust}/lighting").is_visible("Withdraw Tubes")
+    expect ida.send(Server.lighting.withdraw(faust, tubes)) fails e
+      and e.message == "Only its author or a stage manager can withdraw a change."
+
+    tab = tom.open_tab("/crew/{faust}/lighting")
+    tab.click("Withdraw Tubes")
+    tab.click("Withdraw")
+    for id in [drape, tubes] { boss.send(Server.lighting.withdraw(faust, id)) }
+    wait(3s)
+    expect tab.texts(css(".log .badge.danger"))
+      == ["Withdrawn by Stage manager", "Withdrawn by tom"]
+  })
+}
+
+test "a change needs a scene that exists, and front of house can't log or read one" with test_tabs {
+  play(() => {
+    (faust, una) = (add_faust(manager()), usher())
+    expect log_change(technician(), faust, "Tubes", 1, scope: :only([9])) fails e
+      and e.kind is :not_found
+    expect log_change(una, faust, "Tubes", 1) fails e and e.kind is :forbidden
+    tab = una.open_tab("/crew/{faust}/shows")
+    expect not tab.is_visible("Lighting")
+    tab.visit("/crew/{faust}/lighting")
+    expect tab.is_visible("Only technicians and stage managers can see sightings and lighting.")
+  })
+}
