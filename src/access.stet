@@ -7,7 +7,7 @@ import ../share/seating { Seat }
 import ./codes
 import ./roles
 import ./roles { Action }
-import ./state { LightingChange, Production, seat_of, Show, SlipKey, State }
+import ./state { Form, LightingChange, Production, seat_of, Show, SlipKey, State }
 
 // The page asks for this too, so that it offers only what the server would allow.
 pub fn allowed(user: User) -> List<Action> {
@@ -54,6 +54,13 @@ pub fn slip_codes(db: State, user: User, show_id: Str) -> List<(Seat, Text)> {
 
   permit(user, :print_slips)
   db.slips.all().under(show_id).map(row => (seat_of(row.key()), unwrapped(row.value())))
+}
+
+pub fn forms(db: State, user: User, show_id: Str) -> List<(Seat, Form)> {
+  claim if succeeds { roles.with_rank(user.role) is :technician | :stage_manager }
+
+  permit(user, :see_sightings)
+  db.forms.all().under(show_id).map(row => (seat_of(row.key()), unwrapped(row.value())))
 }
 
 // A production's changes, in the order that they take effect. It includes those that are withdrawn.

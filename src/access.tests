@@ -5,9 +5,10 @@ import ./account { manager }
 import ./lighting { log_change }
 import ./main { play }
 import ./people { invited, technician, usher }
-import ./questionnaire { report }
-import ./scenes { add_faust, fish }
+import ./questionnaire { report, spotted_in }
+import ./scenes { add_faust, fish, moon }
 import ./shows { add_show, code_of }
+import ./state { Sighting }
 
 // The crew all work on the same data, so this tests what each role is refused. It finds each export
 // by itself, including any that's added later.
@@ -26,7 +27,7 @@ const for_all_crew = """
   """
 
 const for_ushers = "{for_all_crew} /_calls/shows/slips"
-const for_technicians = "{for_all_crew} /_calls/lighting/*"
+const for_technicians = "{for_all_crew} /_calls/lighting/* /_calls/sightings/*"
 
 fn set_up_crew(name: Str) -> Customer {
   (boss, tom, una) = (manager(), technician("tom-{name}"), usher("una-{name}"))
@@ -62,5 +63,28 @@ test "only a stage manager can tell what someone's email address is" with scenar
       () => boss.post_call(Server.people.invite("Ann", "ann@example.com", :technician)),
       () => boss.post_call(Server.people.invite("Ann", "amy@example.com", :technician)),
     )
+  })
+}
+
+test "neither a visitor nor front of house can tell what a form says" with scenarios {
+  set_time_limit(5m)
+  two_worlds.run(play, worlds => {
+    (boss, una, visitor) = (manager(), usher(), anonymous())
+    show = add_show(boss, add_faust(boss), 1)
+    (secret_code, own_code) = (code_of(una, show, "A1"), code_of(una, show, "A2"))
+    wait(12h)
+    sightings: List<Sighting> = [Sighting { scene_id: fish, note: "A white wrist" }]
+    _ = worlds.secretly_either(
+      owner: boss,
+      outsiders: [copy una, copy visitor],
+      () => boss.post_call(Server.questionnaire.send(secret_code, sightings)),
+      () => boss.post_call(Server.questionnaire.send(secret_code, [])),
+    )
+
+    // They've found the used slip on the floor, and have one of their own.
+    for code in [secret_code, own_code] {
+      _ = visitor.post_call(Server.questionnaire.open(code))
+      _ = visitor.post_call(Server.questionnaire.send(code, spotted_in([moon])))
+    }
   })
 }

@@ -18,7 +18,7 @@ import ./routes
 import ./state { database }
 
 // Only these can look inside a private row, and each first checks who is asking.
-claim never uses private_rows.read_as except [access.slip_codes]
+claim never uses private_rows.read_as except [access.slip_codes, access.forms]
 
 fn main() {
   system.private_file_modes()  // so that this machine's other users can't read what it saves

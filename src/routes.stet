@@ -10,6 +10,7 @@ import ./questionnaire
 import ./reset
 import ./scenes
 import ./shows
+import ./sightings
 import ./state { database }
 
 pub fn config() -> http.Config {
@@ -28,6 +29,7 @@ pub fn add(edit router: backend.Router) {
   reset.add_routes(edit router)
   scenes.add_routes(edit router)
   shows.add_routes(edit router)
+  sightings.add_routes(edit router)
   backend.add_sign_out(edit router, database)
   router.background(() => account_mail.send_links(database))
 }

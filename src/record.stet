@@ -1,0 +1,101 @@
+// What has happened in one scene: its shows, its lighting and what the audience reported.
+import ../share/seating { Seat }
+import ../share/tally { Tally }
+import ./judging { Report, span_at, tally_seats }
+import ./scene { Scene }
+import ./state { Form, LightingChange }
+
+// A show that has begun, with the forms that have come back from it.
+pub data PlayedShow { starts: Moment, forms: List<(Seat, Form)> }
+
+pub data Change { key id: Text, summary: Text, effective: Moment }
+
+// One state of the scene's lighting, and the shows that were played in it. `changes` has those that
+// led to it from the period before, which is several if no show came between them. `moment` is a
+// time at which it was in force.
+pub data Period { key id: Text, moment: Moment, changes: List<Change>, shows: List<Moment> }
+
+pub data Note { seat: Seat, curtain_up: Moment, text: Text }
+
+pub type Record {
+  // These are oldest first, and the last is in force now.
+  pub readonly periods: List<Period>,
+  change_times: List<Moment>,
+  reports: List<Report>,
+  notes: List<Note>,
+}
+
+// `shows` and `log` are both earliest first.
+pub fn Record.new(
+  scene: Scene,
+  shows: [PlayedShow],
+  log: [(Text, LightingChange)],
+  now: Moment,
+) -> Record {
+  changes = changes_to(scene.id, log)
+  curtains = shows.map(show => show.starts).filter(starts => scene.is_played_at(starts))
+  var record = Record {
+    periods: periods_of(changes, curtains, now),
+    change_times: changes.map(change => change.effective),
+    reports: [],
+    notes: [],
+  }
+
+  for show in shows {
+    for (seat, form) in show.forms { record.add_form(scene.id, show.starts, seat, form) }
+  }
+
+  record
+}
+
+fn Record.add_form(edit self, scene_id: Int, curtain_up: Moment, seat: Seat, form: Form) {
+  if not form.asked.has(scene_id) { return }
+  sighting = form.sightings.first_where(it => it.scene_id == scene_id)
+  @reports.push(Report { seat, curtain_up, is_spotted: sighting is not none })
+  if sighting?.note is some(text) and not text.is_blank() {
+    @notes.push(Note { seat, curtain_up, text })
+  }
+}
+
+fn changes_to(scene_id: Int, log: [(Text, LightingChange)]) -> List<Change> {
+  log
+    .filter(((_, change)) => change.withdrawn_by is none and change.scope.has(scene_id))
+    .map(((id, change)) => Change { id, summary: change.summary, effective: change.effective })
+}
+
+fn periods_of(changes: [Change], curtains: [Moment], now: Moment) -> List<Period> {
+  times = changes.map(change => change.effective)
+  var periods = List<Period>(), changes_done = 0
+  for moment in curtains + [now] {
+    in_force = changes.count(change => change.effective <= moment)
+    if not periods.is_empty() and in_force == changes_done { continue }
+
+    (span, new_changes) = (span_at(times, moment), changes[changes_done..in_force])
+    periods.push(Period {
+      id: new_changes.first()?.id else "original",
+      moment,
+      changes: new_changes,
+      shows: curtains.filter(curtain => span.has(curtain)),
+    })
+
+    changes_done = in_force
+  }
+
+  periods
+}
+
+// The position of the period that a change led to. For any other id, it's the one that's in force.
+pub fn Record.position_of(self, id: Str) -> Int {
+  @periods.find_where(period => period.id == id or period.changes.any(change => change.id == id))
+    else @periods.size - 1
+}
+
+pub fn Record.tallies(self, period: Period) -> Map<Seat, Tally> {
+  tally_seats(@reports, @change_times, period.moment)
+}
+
+// The latest show's come first.
+pub fn Record.notes_in(self, period: Period) -> List<Note> {
+  span = span_at(@change_times, period.moment)
+  @notes.filter(note => span.has(note.curtain_up)).sorted_by(note => -note.curtain_up.ms())
+}

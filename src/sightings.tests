@@ -1,0 +1,98 @@
+import server/scenarios { anonymous, TestClient, wait }
+import ./account { manager }
+import ./lighting { log_change }
+import ./main { play }
+import ./people { technician, usher }
+import ./questionnaire { report }
+import ./scene { Wording }
+import ./scenes { add_faust, clock, fish, moon }
+import ./shows { add_show, at, code_of }
+import ./state { Sighting }
+
+with scenarios
+
+// Plays Faust on 1, 2, 3 and 4 March, with a drape added to the fish scene at noon on the 3rd. A
+// dash is a form that didn't tick the fish, and a blank is a slip that wasn't returned.
+//
+//         1st   2nd   | 3rd   4th   | before  after
+//     A1  fish  fish  | -     fish  | 2 of 2  1 of 2
+//     A2  fish        |             | 1 of 1
+//     B1  -     -     | fish        | 0 of 2  1 of 1
+//     B2              | -     -     |         0 of 2
+//     B3              |             |
+pub fn play_faust(boss: TestClient) -> Text {
+  faust = add_faust(boss)
+  shows = [1, 2, 3, 4].map(day => add_show(boss, faust, day))
+  wait(96h)
+  for (day, seat) in [(1, "A1"), (2, "A1"), (3, "B1")] {
+    report(boss, shows[day - 1], seat, [fish])
+  }
+
+  for (day, seat) in [(3, "A1"), (1, "B1"), (2, "B1"), (3, "B2")] {
+    report(boss, shows[day - 1], seat, [])
+  }
+
+  report(boss, shows[3], "B2", [moon])
+  _ = log_change(boss, faust, "Drape", 3)
+
+  // These come in after the change was logged, though the first is about a show before it.
+  for (day, seat, note) in [(1, "A2", "A glove"), (4, "A1", "A hood")] {
+    sightings: List<Sighting> = [Sighting { scene_id: fish, note }]
+    anonymous().send(Server.questionnaire.send(code_of(boss, shows[day - 1], seat), sightings))
+  }
+
+  faust
+}
+
+// Each lighting's sightings and forms, oldest first.
+fn totals(member: TestClient, production_id: Str, scene_id: Int) -> List<Text> {
+  member.send(Server.sightings.of_scene(production_id, scene_id, "")).lightings
+    .map(it => "{it.total.spotted} of {it.total.returned}")
+}
+
+test "a form is judged under its show's lighting, whenever it came and the change was logged" {
+  play(() => {
+    boss = manager()
+    faust = play_faust(boss)
+    expect totals(boss, faust, fish) == ["3 of 5", "2 of 5"]
+    expect totals(boss, faust, moon) == ["1 of 10"]
+  })
+}
+
+test "a change at curtain-up counts for that show, and one a minute later doesn't" {
+  play(() => {
+    boss = manager()
+    faust = play_faust(boss)
+    _ = log_change(boss, faust, "Just in time", 2, clock: at(20), scope: :only([clock]))
+    _ = log_change(boss, faust, "Too late", 2, clock: at(20, 1), scope: :only([moon]))
+    expect totals(boss, faust, clock) == ["0 of 3", "0 of 7"]
+    expect totals(boss, faust, moon) == ["0 of 5", "1 of 5"]
+  })
+}
+
+test "withdrawing a change puts the forms on both sides of it together" {
+  play(() => {
+    boss = manager()
+    faust = play_faust(boss)
+    boss.send(Server.lighting.withdraw(faust, boss.send(Server.lighting.log(faust))[0].id))
+    expect totals(boss, faust, fish) == ["5 of 10"]
+  })
+}
+
+test "a form says nothing about a scene that was added after its show, or another production" {
+  play(() => {
+    boss = manager()
+    (faust, other) = (play_faust(boss), add_faust(boss))
+    boss.send(Server.scenes.add(faust, Wording { title: "Umbrellas", reminder: "" }))
+    expect totals(boss, faust, 4) == ["0 of 0"] and totals(boss, other, fish) == ["0 of 0"]
+  })
+}
+
+test "technicians see the sightings, and front of house and visitors don't" {
+  play(() => {
+    faust = play_faust(manager())
+    expect totals(technician(), faust, moon) == ["1 of 10"]
+    expect totals(usher(), faust, moon) fails e and e.kind is :forbidden
+    expect totals(anonymous(), faust, moon) fails e and e.kind is :signed_out
+  })
+}
