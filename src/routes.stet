@@ -8,6 +8,7 @@ import ./people
 import ./productions
 import ./questionnaire
 import ./reset
+import ./sample
 import ./scenes
 import ./shows
 import ./sightings
@@ -27,6 +28,7 @@ pub fn add(edit router: backend.Router) {
   productions.add_routes(edit router)
   questionnaire.add_routes(edit router)
   reset.add_routes(edit router)
+  sample.add_routes(edit router)
   scenes.add_routes(edit router)
   shows.add_routes(edit router)
   sightings.add_routes(edit router)

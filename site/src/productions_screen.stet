@@ -4,6 +4,7 @@ import router
 import widgets/dialog
 import ../../src/account
 import ../../src/productions { Listed }
+import ../../src/sample
 import ./layout { Backstage, Field }
 
 view ProductionsScreen() at "/crew" in Backstage {
@@ -21,7 +22,19 @@ view ProductionsScreen() at "/crew" in Backstage {
     }
   </header>
   if @all.is_empty() {
-    <p class="empty">"There are no productions yet. A stage manager adds them here."</p>
+    <div class="empty">
+      <p>"There are no productions yet. A stage manager adds them here."</p>
+      if @me.allowed.has(:manage) {
+        <button
+          on.click={
+            id = await Server.sample.load()
+            router.push("/crew/{id}/shows")
+          }
+        >
+          "Load a sample production"
+        </button>
+      }
+    </div>
   }
   <ul class="cards">
     for production in @all if not production.is_archived {
