@@ -112,7 +112,47 @@ button.glow { width: 100%; min-height: 3rem; border: 0; background: var(--glow);
 .log li { position: relative; display: grid; gap: 0.35rem; margin: 0 0 0 0.4rem; padding: 0 0 1.75rem 1.5rem; border-left: 1px solid var(--border) }
 .log li::before { content: ""; position: absolute; top: 0.5rem; left: -0.4rem; width: 0.75rem; height: 0.75rem; border: 2px solid var(--glow); border-radius: 50%; background: var(--glow); box-shadow: 0 0 0.6rem var(--glow) }
 .log li:is(.planned, .withdrawn)::before { border-color: var(--muted-foreground); background: var(--background); box-shadow: none }
+.log li > * { margin: 0 }
 .log .row { --gap: 0.5rem; min-height: 1.75rem }
 .log h3 { font-size: 1.05rem }
 .log p { color: var(--muted-foreground); white-space: pre-line }
 .log .withdrawn h3 { color: var(--muted-foreground); text-decoration: line-through }
+
+/* The more often a performer is seen, the brighter a seat glows. One with no reports is hollow. */
+.clear { --seat: #2b2550; --seat-ink: #b9b0ea }
+.faint { --seat: #8a2f93; --seat-ink: #fff }
+.warm { --seat: #f0568c; --seat-ink: #24000c }
+.hot { --seat: #ff9a45; --seat-ink: #261000 }
+.glaring { --seat: #fff04d; --seat-ink: #232000 }
+.unreported { --seat: transparent; --seat-ink: #8d88a3; --seat-edge: #77728c }
+
+.seat rect { stroke: var(--seat-edge, none); stroke-dasharray: 3.5 3 }
+.seat:is(.hot, .glaring) rect { filter: drop-shadow(0 0 4px var(--seat)) }
+.seat.chosen rect { stroke: #fff; stroke-width: 3; stroke-dasharray: none }
+.seat-map .rate { font-size: 10.5px; font-weight: 700 }
+.seat-map .fraction { font-size: 9px; font-weight: 400 }
+.zoomable-frame .seat-map { padding-bottom: 2.25rem }
+.zoomable-frame .seat { cursor: pointer }
+
+.house { display: grid; gap: 0.75rem; margin: 0; padding: 1rem; border: 1px solid var(--border); border-radius: calc(var(--radius) * 1.5); background: radial-gradient(70% 60% at 50% 0, #4a1fc440, transparent), #08060f }
+.legend { display: flex; flex-wrap: wrap; justify-content: center; gap: 0.4rem 1.1rem; padding: 0; color: var(--muted-foreground); font-size: 0.8rem; list-style: none }
+.legend li { display: flex; align-items: center; gap: 0.4rem; margin: 0 }
+.swatch, .rate-chip { border: 1px dashed var(--seat-edge, transparent); background: var(--seat); color: var(--seat-ink) }
+.swatch { display: grid; place-content: center; width: 1.1rem; height: 1.1rem; border-radius: 0.3rem; font-size: 0.7rem; font-style: normal }
+.rate-chip { min-width: 3rem; padding: 0.2rem 0.4rem; border-radius: 0.5rem; font-weight: 700; text-align: center }
+
+/* A scene's screen has its lightings down the side, or in a row on a phone. */
+.scene { display: grid; grid-template-columns: 17rem minmax(0, 1fr); align-items: start; gap: 2rem }
+.scene h2 { font: 600 1.6rem/1.2 var(--font-heading); overflow-wrap: anywhere }
+.scene select { width: auto }
+.lightings { display: grid; gap: 0.5rem; padding: 0; list-style: none }
+.lightings li { margin: 0 }
+.lightings button { display: flex; align-items: center; gap: 0.75rem; width: 100%; height: 100%; padding: 0.7rem 0.85rem; border: 1px solid var(--border); border-radius: var(--radius); text-align: start }
+.lightings [aria-pressed=true] { border-color: #9a78ff; background: #7c4dff26 }
+.lightings em { color: var(--glow); font-size: 0.7rem; font-style: normal; font-weight: 700; letter-spacing: 0.06em; text-transform: uppercase }
+.notes q { flex: 1; overflow-wrap: anywhere }
+@media (width < 56rem) {
+  .scene { grid-template-columns: minmax(0, 1fr); gap: 1rem }
+  .lightings { grid-auto-flow: column; grid-auto-columns: 16rem; overflow-x: auto }
+  .house { padding: 0.75rem 0.25rem }
+}

@@ -1,3 +1,4 @@
+import test_tabs { BrowserTab, css }
 import server/scenarios { anonymous, TestClient, wait }
 import ./account { manager }
 import ./lighting { log_change }
@@ -94,5 +95,61 @@ test "technicians see the sightings, and front of house and visitors don't" {
     expect totals(technician(), faust, moon) == ["1 of 10"]
     expect totals(usher(), faust, moon) fails e and e.kind is :forbidden
     expect totals(anonymous(), faust, moon) fails e and e.kind is :signed_out
+  })
+}
+
+// ## Through the page
+
+// What each seat in a drawing says, from A1 to B3.
+fn seat_texts(tab: BrowserTab, drawing: Str) -> List<Text> {
+  ["A1", "A2", "B1", "B2", "B3"].map(
+    seat => tab.texts(css("{drawing} .seat[aria-label^='{seat}:'] text")).join(" ")
+  )
+}
+
+fn has_color(tab: BrowserTab, seat: Str, color: Str) -> Bool {
+  tab.count(css(".seat.{color}[aria-label^='{seat}:']")) == 1
+}
+
+test "the diagram shows each seat's rate under the chosen lighting" with test_tabs {
+  play(() => {
+    boss = manager()
+    tab = boss.open_tab("/crew/{play_faust(boss)}/scenes/{fish}")
+    expect tab.texts(css(".lightings small"))
+      == ["2 shows, 3 Mar – 4 Mar", "2 shows, 1 Mar – 2 Mar"]
+    expect tab.texts(css(".rate-chip")) == ["40%", "60%"]
+    expect seat_texts(tab, ".house") == ["50% 1/2", "?", "100% 1/1", "0% 0/2", "?"]
+    expect has_color(tab, "A1", "hot")
+      and has_color(tab, "A2", "unreported")
+      and has_color(tab, "B2", "clear")
+    expect tab.texts(css(".stats dd"))
+      == ["40%", "2 of 5 forms", "2", "of 3 that reported", "2", "of 5 in the house"]
+    expect tab.texts(css(".notes li > *")) == ["A hood", "A1 · 4 Mar"]
+
+    tab.click("Original lighting")
+    expect seat_texts(tab, ".house") == ["100% 2/2", "100% 1/1", "0% 0/2", "?", "?"]
+    expect tab.texts(css(".notes li > *")) == ["A glove", "A2 · 1 Mar"]
+    tab.click(css(".seat[aria-label^='A1:']"))
+    expect tab.is_visible("Seat A1: 2 of 2 forms") and tab.count(css(".notes li")) == 0
+    tab.type("Seat", "A2")
+    expect tab.is_visible("Seat A2: 1 of 1 form") and tab.count(css(".notes li")) == 1
+  })
+}
+
+test "an open diagram follows a visitor's form, and a technician's change" with test_tabs {
+  play(() => {
+    (boss, tom) = (manager(), technician())
+    faust = add_faust(boss)
+    show = add_show(boss, faust, 1)
+    wait(27h)
+    tab = boss.open_tab("/crew/{faust}/scenes/{fish}")
+    expect seat_texts(tab, ".house") == ["?", "?", "?", "?", "?"]
+    report(boss, show, "B3", [fish])
+    wait(3s)
+    expect seat_texts(tab, ".house") == ["?", "?", "?", "?", "100% 1/1"]
+    _ = log_change(tom, faust, "Drape", 2)
+    wait(3s)
+    expect seat_texts(tab, ".house") == ["?", "?", "?", "?", "?"]
+    expect tab.texts(css(".lightings small")) == ["No shows yet", "1 show, 1 Mar"]
   })
 }

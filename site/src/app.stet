@@ -8,6 +8,7 @@ import ./lighting_screen
 import ./people_screen
 import ./productions_screen
 import ./reset_screens
+import ./scene_screen
 import ./setup_screen
 import ./shows_screen
 import ./sign_in { SignInForm }

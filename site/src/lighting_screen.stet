@@ -12,7 +12,7 @@ view LightingScreen(production_id: Text) at "/crew/{production_id}/lighting" in 
   live all_scenes = await Server.scenes.list(production_id)
 
   <div class="columns top">
-    <section class="wide stack">
+    <div class="wide stack">
       <hgroup>
         <h2>"Lighting log"</h2>
         <p>
@@ -27,7 +27,7 @@ view LightingScreen(production_id: Text) at "/crew/{production_id}/lighting" in 
       <ol class="log">
         for entry in @entries { <LogEntry production_id={production_id} entry={entry}/> }
       </ol>
-    </section>
+    </div>
     <ChangeForm
       production_id={production_id}
       choices={@all_scenes.filter(scene => not scene.is_cut)}

@@ -1,0 +1,41 @@
+// The states that a scene's lighting has been in, to choose one from.
+import ../../src/record { Period }
+import ../../src/sightings { Lighting }
+import ./prague_time { day }
+import ./rates { heat, rate_text }
+
+pub view LightingPicker(lightings: List<Lighting>, position: Int, on.pick: Text) {
+  <ol class="lightings" aria-label="Lighting">
+    for index, lighting in reverse lightings key lighting.period.id {
+      is_in_force = index == lightings.size - 1
+      <li>
+        <button
+          class="plain"
+          aria-label={period_title(lighting.period)}
+          aria-pressed={index == position}
+          on.click={on.pick(if is_in_force { "" } else { lighting.period.id })}
+        >
+          <span class="wording">
+            if is_in_force { <em>"In force now"</em> }
+            <b>{period_title(lighting.period)}</b>
+            <small class="muted">{shows_text(lighting.period)}</small>
+          </span>
+          <span class="rate-chip {heat(lighting.total).name}">{rate_text(lighting.total)}</span>
+        </button>
+      </li>
+    }
+  </ol>
+}
+
+pub fn period_title(period: Period) -> Text {
+  if period.changes.is_empty() { return "Original lighting" }
+  period.changes.map(change => change.summary).join(" + ")
+}
+
+pub fn shows_text(period: Period) -> Text {
+  match period.shows {
+    [] => "No shows yet"
+    [only] => "1 show, {day(only)}"
+    [first, .., last] => "{period.shows.size} shows, {day(first)} – {day(last)}"
+  }
+}
