@@ -114,6 +114,7 @@ button.glow { width: 100%; min-height: 3rem; border: 0; background: var(--glow);
 .log li:is(.planned, .withdrawn)::before { border-color: var(--muted-foreground); background: var(--background); box-shadow: none }
 .log li > * { margin: 0 }
 .log .row { --gap: 0.5rem; min-height: 1.75rem }
+.log a { text-decoration: none }
 .log h3 { font-size: 1.05rem }
 .log p { color: var(--muted-foreground); white-space: pre-line }
 .log .withdrawn h3 { color: var(--muted-foreground); text-decoration: line-through }
@@ -125,6 +126,14 @@ button.glow { width: 100%; min-height: 3rem; border: 0; background: var(--glow);
 .hot { --seat: #ff9a45; --seat-ink: #261000 }
 .glaring { --seat: #fff04d; --seat-ink: #232000 }
 .unreported { --seat: transparent; --seat-ink: #8d88a3; --seat-edge: #77728c }
+
+/* What a lighting change did to a seat. */
+.seen_less { --seat: #3fe0b5; --seat-ink: #00261c }
+.seen_more { --seat: #ff6b57; --seat-ink: #2b0500 }
+.seen_as_often { --seat: #6e66a3; --seat-ink: #fff }
+.never_seen { --seat: #2b2550; --seat-ink: #b9b0ea }
+.unreported_since { --seat: transparent; --seat-ink: #ffc857; --seat-edge: #ffc857 }
+.unreported_before { --seat: transparent; --seat-ink: #8fb8ff; --seat-edge: #6f94d6 }
 
 .seat rect { stroke: var(--seat-edge, none); stroke-dasharray: 3.5 3 }
 .seat:is(.hot, .glaring) rect { filter: drop-shadow(0 0 4px var(--seat)) }
@@ -138,7 +147,7 @@ button.glow { width: 100%; min-height: 3rem; border: 0; background: var(--glow);
 .legend { display: flex; flex-wrap: wrap; justify-content: center; gap: 0.4rem 1.1rem; padding: 0; color: var(--muted-foreground); font-size: 0.8rem; list-style: none }
 .legend li { display: flex; align-items: center; gap: 0.4rem; margin: 0 }
 .swatch, .rate-chip { border: 1px dashed var(--seat-edge, transparent); background: var(--seat); color: var(--seat-ink) }
-.swatch { display: grid; place-content: center; width: 1.1rem; height: 1.1rem; border-radius: 0.3rem; font-size: 0.7rem; font-style: normal }
+.swatch { display: grid; place-content: center; min-width: 1.25rem; height: 1.25rem; padding-inline: 0.15rem; border-radius: 0.3rem; font-size: 0.7rem; font-style: normal }
 .rate-chip { min-width: 3rem; padding: 0.2rem 0.4rem; border-radius: 0.5rem; font-weight: 700; text-align: center }
 
 /* A scene's screen has its lightings down the side, or in a row on a phone. */
@@ -156,3 +165,11 @@ button.glow { width: 100%; min-height: 3rem; border: 0; background: var(--glow);
   .lightings { grid-auto-flow: column; grid-auto-columns: 16rem; overflow-x: auto }
   .house { padding: 0.75rem 0.25rem }
 }
+
+/* Before and after. The two small maps are read by color, and the large one has the detail. */
+.verdict { display: grid; gap: 0.25rem }
+.verdict > * { margin: 0 }
+.verdict h3 { font: 600 1.6rem/1.2 var(--font-heading) }
+.pair { display: grid; grid-template-columns: repeat(auto-fit, minmax(min(100%, 17rem), 1fr)); gap: 1.5rem; text-align: center }
+.pair > * { justify-content: space-between; align-content: space-between }
+.pair .seat:not(.unreported) text { display: none }

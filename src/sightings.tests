@@ -153,3 +153,48 @@ test "an open diagram follows a visitor's form, and a technician's change" with 
     expect tab.texts(css(".lightings small")) == ["No shows yet", "1 show, 1 Mar"]
   })
 }
+
+test "the log leads to a change's before and after, which marks the silent seats" with test_tabs {
+  play(() => {
+    tab = technician().open_tab("/crew/{play_faust(manager())}/lighting")
+    tab.click("Fish, before and after Drape")
+    expect tab.texts(css(".verdict > *")) == [
+      "Sightings fell from 60% to 40%",
+      "Counting just the 2 seats that reported both times: 50% before, and 67% after.",
+      "There are under 20 forms on one side, so this may be chance.",
+    ]
+    expect tab.texts(css(".pair b")) == ["Before: 3 of 5 forms", "After: 2 of 5 forms"]
+    expect tab.count(css("[aria-label=Before] .glaring[aria-label='A2: 1 of 1 form']")) == 1
+    expect tab.count(css("[aria-label=After] .unreported[aria-label='A2: no reports']")) == 1
+    expect seat_texts(tab, ".shifts") == ["▼", "→?", "▲", "?→", "?"]
+    expect tab.texts(css(".shifts .legend span")) == [
+      "Seen less: 1",
+      "Seen more: 1",
+      "No reports since: 1",
+      "No reports before: 1",
+      "No reports either time: 1",
+    ]
+    expect tab.has_text(css(".alert"), "nobody has reported from them since: A2.")
+
+    tab.click("Original lighting")
+    expect tab.has_text(css(".empty"), "there's nothing to compare this one with")
+  })
+}
+
+test "new changes are compared with the lighting just before them, and get no credit yet"
+    with test_tabs {
+  play(() => {
+    boss = manager()
+    faust = play_faust(boss)
+    for summary in ["Tubes", "Gauze"] { _ = log_change(boss, faust, summary, 5, clock: at(9)) }
+    tab = boss.open_tab("/crew/{faust}/scenes/{fish}?tab=compare")
+    expect tab.texts(css(".lightings b")) == ["Tubes + Gauze", "Drape", "Original lighting"]
+    expect tab.texts(css(".verdict > *")) == [
+      "No forms have come back since this change",
+      "No show came between these 2 changes, so they're judged together.",
+    ]
+    expect tab.texts(css(".pair b")) == ["Before: 2 of 5 forms", "After: no reports"]
+    expect seat_texts(tab, ".shifts") == ["→?", "?", "→?", "→?", "?"]
+    expect tab.has_text(css(".alert"), "nobody has reported from them since: A1, B1.")
+  })
+}

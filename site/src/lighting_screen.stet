@@ -1,4 +1,5 @@
 // The lighting log, and the form that adds to it.
+import icons { Icon }
 import widgets/dialog
 import ../../src/lighting { Entry }
 import ../../src/scenes { ListedScene }
@@ -67,10 +68,19 @@ view LogEntry(production_id: Text, entry: Entry) {
     <h3>{entry.summary}</h3>
     if not entry.detail.is_blank() { <p>{entry.detail}</p> }
     <div class="row">
-      if entry.is_for_every_scene {
-        <span class="badge">"Every scene"</span>
-      } else {
-        for scene in entry.scenes { <span class="badge">{scene.title}</span> }
+      if entry.is_for_every_scene { <span class="badge">"Every scene"</span> }
+      for scene in entry.scenes {
+        if entry.withdrawn_by is none and not entry.is_planned {
+          <a
+            class="badge primary"
+            href="/crew/{production_id}/scenes/{scene.id}?lighting={entry.id}&tab=compare"
+            aria-label="{scene.title}, before and after {entry.summary}"
+          >
+            {scene.title}<Icon name={icons.arrow_right}/>
+          </a>
+        } else if not entry.is_for_every_scene {
+          <span class="badge">{scene.title}</span>
+        }
       }
       <small class="muted">"Logged by {entry.author} on {day(entry.logged)}"</small>
     </div>

@@ -1,13 +1,21 @@
 // One scene's sightings, under each state of its lighting.
+import widgets/tabs
 import ../../src/sightings
+import ./comparison { Comparison }
 import ./diagram { Diagram }
 import ./lighting_picker { LightingPicker }
 import ./production_layout { InProduction }
+
+table Tab | label: Str {
+  diagram | "Diagram"
+  compare | "Before and after"
+}
 
 view SceneScreen(
   production_id: Text,
   scene_id: Int,
   edit lighting: Text = "",
+  edit tab: Tab = :diagram,
   edit seat: Text = "",
 ) at "/crew/{production_id}/scenes/{scene_id}" in InProduction {
   live report = await Server.sightings.of_scene(production_id, scene_id, @lighting)
@@ -29,7 +37,21 @@ view SceneScreen(
       />
     </aside>
     <div class="stack">
-      <Diagram report={@report} chosen={edit @seat}/>
+      <tabs.Tabs
+        id="views"
+        aria-label="Views"
+        items={Tab.all}
+        selected={@tab}
+        on.select={@tab = value}
+      >
+        view label(choice) { {choice.label} }
+      </tabs.Tabs>
+      <tabs.Panel id="views" class="stack">
+        match @tab {
+          :diagram => <Diagram report={@report} chosen={edit @seat}/>
+          :compare => <Comparison report={@report}/>
+        }
+      </tabs.Panel>
     </div>
   </div>
 }
