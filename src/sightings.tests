@@ -198,3 +198,26 @@ test "new changes are compared with the lighting just before them, and get no cr
     expect tab.has_text(css(".alert"), "nobody has reported from them since: A1, B1.")
   })
 }
+
+test "the table and its download have each seat's figures, and no rate without a report"
+    with test_tabs {
+  play(() => {
+    boss = manager()
+    tab = boss.open_tab("/crew/{play_faust(boss)}/scenes/{fish}")
+    tab.click("Table")
+    expect [1, 2, 3, 4, 5].map(row => tab.texts(css("tbody tr:nth-child({row}) > *")).join("|"))
+      == [
+        "B1|1|1|100%|0%|Seen more",
+        "A1|2|1|50%|100%|Seen less",
+        "B2|2|0|0%|No reports|No reports before",
+        "A2|0|0|No reports|100%|No reports since",
+        "B3|0|0|No reports|No reports|No reports either time",
+      ]
+
+    tab.click("Download")
+    file = tab.downloads()[0]
+    expect file.name == "Fish - Drape.csv"
+    expect file.text().lines()[1..]
+      == ["A1,2,1,50%,100%", "A2,0,0,,100%", "B1,1,1,100%,0%", "B2,2,0,0%,", "B3,0,0,,"]
+  })
+}

@@ -5,10 +5,12 @@ import ./comparison { Comparison }
 import ./diagram { Diagram }
 import ./lighting_picker { LightingPicker }
 import ./production_layout { InProduction }
+import ./seat_table { SeatTable }
 
 table Tab | label: Str {
   diagram | "Diagram"
   compare | "Before and after"
+  seats   | "Table"
 }
 
 view SceneScreen(
@@ -50,6 +52,7 @@ view SceneScreen(
         match @tab {
           :diagram => <Diagram report={@report} chosen={edit @seat}/>
           :compare => <Comparison report={@report}/>
+          :seats => <SeatTable report={@report}/>
         }
       </tabs.Panel>
     </div>
