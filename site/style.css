@@ -135,7 +135,7 @@ button.glow { width: 100%; min-height: 3rem; border: 0; background: var(--glow);
 .unreported_since { --seat: transparent; --seat-ink: #ffc857; --seat-edge: #ffc857 }
 .unreported_before { --seat: transparent; --seat-ink: #8fb8ff; --seat-edge: #6f94d6 }
 
-.seat rect { stroke: var(--seat-edge, none); stroke-dasharray: 3.5 3 }
+.seat rect { stroke: var(--seat-edge, none); stroke-width: 1.5; stroke-dasharray: 3.5 3 }
 .seat:is(.hot, .glaring) rect { filter: drop-shadow(0 0 4px var(--seat)) }
 .seat.chosen rect { stroke: #fff; stroke-width: 3; stroke-dasharray: none }
 .seat-map .rate { font-size: 10.5px; font-weight: 700 }
@@ -173,3 +173,10 @@ button.glow { width: 100%; min-height: 3rem; border: 0; background: var(--glow);
 .pair { display: grid; grid-template-columns: repeat(auto-fit, minmax(min(100%, 17rem), 1fr)); gap: 1.5rem; text-align: center }
 .pair > * { justify-content: space-between; align-content: space-between }
 .pair .seat:not(.unreported) text { display: none }
+
+.scene-cards { grid-template-columns: repeat(auto-fill, minmax(min(100%, 20rem), 1fr)) }
+.scene-cards > li { justify-content: space-between; gap: 0.9rem; background: radial-gradient(80% 50% at 50% 35%, #4a1fc426, transparent), #08060f }
+.scene-cards .row { flex-wrap: nowrap; align-items: start }
+.scene-cards .seat-map text { display: none }
+.cards h2 { font-family: var(--font-heading) }
+.trend { font-size: 0.85rem }

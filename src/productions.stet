@@ -8,24 +8,38 @@ import ./state { Minutes, Production, State }
 
 pub data Details { title: Title, minutes: Minutes }
 
-pub data Listed { key id: Text, details: Details, capacity: Int, is_archived: Bool }
+pub data Listed {
+  key id: Text,
+  details: Details,
+  is_archived: Bool,
+  capacity: Int,
+  shows: Int,
+  forms: Int,
+}
 
-fn listed(id: Str, saved: Production) -> Listed {
+fn details_of(saved: Production) -> Details {
+  Details { title: saved.title, minutes: saved.minutes }
+}
+
+fn listed(db: State, user: User, id: Str, saved: Production) -> Listed {
+  shows = access.shows(db, user, id)
   Listed {
     id,
-    details: Details { title: saved.title, minutes: saved.minutes },
-    capacity: saved.seating.capacity(),
+    details: details_of(saved),
     is_archived: saved.is_archived,
+    capacity: saved.seating.capacity(),
+    shows: shows.size,
+    forms: shows.sum(((show_id, _)) => db.forms.count_under(show_id)),
   }
 }
 
 // The newest comes first.
 export query list(user: User, db: State) -> List<Listed> {
-  access.productions(db, user).reversed().map(((id, saved)) => listed(id, saved))
+  access.productions(db, user).reversed().map(((id, saved)) => listed(db, user, id, saved))
 }
 
 export query one(user: User, db: State, id: Text) -> Listed {
-  listed(id, access.production(db, user, id, :see_shows))
+  listed(db, user, id, access.production(db, user, id, :see_shows))
 }
 
 const small_house = Seating { rows: [10, 12, 12, 14, 14, 14], has_aisle: true }
@@ -48,7 +62,7 @@ export mutation change_details(
   change: Edit<Details>,
 ) -> Details {
   saved = access.production(db, user, id, :manage)
-  details = change.over(listed(id, saved).details)
+  details = change.over(details_of(saved))
   db.productions.put(id, Production { ..saved, title: details.title, minutes: details.minutes })
   details
 }

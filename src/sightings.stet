@@ -49,6 +49,26 @@ export query of_scene(
   }
 }
 
+pub data SceneSummary { scene: ListedScene, seats: List<SeatResult> }
+pub data Overview { seating: Seating, scenes: List<SceneSummary> }
+
+// Each scene under the lighting that's in force. One that's cut comes last, if it was ever played.
+export query overview(user: User, db: State, now: Now, production_id: Text) -> Overview {
+  production = access.production(db, user, production_id, :see_sightings)
+  shows = played_shows(db, user, now, production_id)
+  log = access.lighting_log(db, user, production_id)
+  summaries = production.scenes
+    .filter(scene => not scene.is_cut() or shows.any(show => scene.is_played_at(show.starts)))
+    .sorted_by(scene => scene.is_cut())
+    .map(scene => {
+      record = Record(scene, shows, log, now)
+      seats = seat_results(record, record.periods.size - 1, production.seating)
+      SceneSummary { scene: scenes.listed(scene), seats }
+    })
+
+  Overview { seating: production.seating, scenes: summaries }
+}
+
 fn played_shows(db: State, user: User, now: Moment, production_id: Str) -> List<PlayedShow> {
   access.shows(db, user, production_id)
     .filter(((_, show)) => show.starts <= now)

@@ -4,6 +4,7 @@ import ./account { manager }
 import ./lighting { log_change }
 import ./main { play }
 import ./people { technician, usher }
+import ./productions { add_production }
 import ./questionnaire { report }
 import ./scene { Wording }
 import ./scenes { add_faust, clock, fish, moon }
@@ -219,5 +220,47 @@ test "the table and its download have each seat's figures, and no rate without a
     expect file.name == "Fish - Drape.csv"
     expect file.text().lines()[1..]
       == ["A1,2,1,50%,100%", "A2,0,0,,100%", "B1,1,1,100%,0%", "B2,2,0,0%,", "B3,0,0,,"]
+  })
+}
+
+test "the overview has each scene's rate now, and how the last change moved it" with test_tabs {
+  play(() => {
+    boss = manager()
+    faust = play_faust(boss)
+    _ = log_change(boss, faust, "Gauze", 4, scope: :only([moon]))
+    boss.send(Server.scenes.set_cut(faust, clock, true))
+    boss.send(Server.scenes.add(faust, Wording { title: "A mistake", reminder: "" }))
+    boss.send(Server.scenes.set_cut(faust, 4, true))
+
+    tab = technician().open_tab("/crew")
+    expect tab.is_visible("4 shows, 10 forms back")
+    tab.click("Faust")
+    expect tab.texts(css(".scene-cards h2")) == ["Fish", "Moon", "Clock (cut)"]
+    expect tab.texts(css(".rate-chip")) == ["40%", "50%", "0%"]
+    expect tab.texts(css(".scene-cards small")) == [
+      "2 of 5 forms · 2 seats unreported",
+      "1 of 2 forms · 3 seats unreported",
+      "0 of 10 forms · 1 seat unreported",
+    ]
+    expect tab.texts(css(".trend")) == [
+      "▼ Down from 60% before the last lighting change",
+      "▲ Up from 0% before the last lighting change",
+      "No before and after yet",
+    ]
+    expect ["hot", "glaring", "clear", "unreported"].map(
+      color => tab.count(css(".scene-cards li:first-child .seat.{color}"))
+    ) == [1, 1, 1, 2]
+  })
+}
+
+test "front of house go straight to the shows, and a new production says what it needs"
+    with test_tabs {
+  play(() => {
+    boss = manager()
+    id = add_production(boss)
+    tab = usher().open_tab("/crew")
+    tab.click("Faust")
+    expect tab.address() == "/crew/{id}/shows" and not tab.is_visible("Scenes")
+    expect boss.open_tab("/crew/{id}").is_visible("Add the scenes")
   })
 }

@@ -5,6 +5,7 @@ import ./layout { Foyer }
 import ./account_screen
 import ./audience_screen
 import ./lighting_screen
+import ./overview_screen
 import ./people_screen
 import ./productions_screen
 import ./reset_screens

@@ -21,6 +21,9 @@ pub view InProduction(
     </h1>
     <nav aria-label="This production">
       if @me.allowed.has(:see_sightings) {
+        <a href="/crew/{production_id}" aria-current={if @part == "scenes" { "page" }}>
+          <Icon name={icons.armchair}/>"Scenes"
+        </a>
         <a href="/crew/{production_id}/lighting" aria-current={if @part == "lighting" { "page" }}>
           <Icon name={icons.lightbulb}/>"Lighting"
         </a>

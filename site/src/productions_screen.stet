@@ -28,7 +28,7 @@ view ProductionsScreen() at "/crew" in Backstage {
         <button
           on.click={
             id = await Server.sample.load()
-            router.push("/crew/{id}/shows")
+            router.push("/crew/{id}")
           }
         >
           "Load a sample production"
@@ -38,7 +38,7 @@ view ProductionsScreen() at "/crew" in Backstage {
   }
   <ul class="cards">
     for production in @all if not production.is_archived {
-      <ProductionCard production={production}/>
+      <ProductionCard production={production} me={@me}/>
     }
   </ul>
   if @all.any(production => production.is_archived) {
@@ -46,7 +46,7 @@ view ProductionsScreen() at "/crew" in Backstage {
       <summary>"Archive"</summary>
       <ul class="cards">
         for production in @all if production.is_archived {
-          <ProductionCard production={production}/>
+          <ProductionCard production={production} me={@me}/>
         }
       </ul>
     </details>
@@ -54,12 +54,21 @@ view ProductionsScreen() at "/crew" in Backstage {
   if @is_adding { <NewProduction on.close={@is_adding = false}/> }
 }
 
-view ProductionCard(production: Listed) {
+view ProductionCard(production: Listed, me: account.Me) {
+  live first_screen: Href = if me.allowed.has(:see_sightings) {
+    "/crew/{production.id}"
+  } else {
+    "/crew/{production.id}/shows"
+  }
+
   <li class="card production">
-    <h2><a href="/crew/{production.id}/shows">{production.details.title}</a></h2>
+    <h2><a href={@first_screen}>{production.details.title}</a></h2>
     <small class="muted">
       "{production.details.minutes} minutes · {production.capacity} seats"
     </small>
+    <p>
+      "{production.shows.with_noun("show", "shows")}, {production.forms.with_noun("form", "forms")} back"
+    </p>
   </li>
 }
 
