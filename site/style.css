@@ -137,11 +137,11 @@ button.glow { width: 100%; min-height: 3rem; border: 0; background: var(--glow);
 
 .seat rect { stroke: var(--seat-edge, none); stroke-width: 1.5; stroke-dasharray: 3.5 3 }
 .seat:is(.hot, .glaring) rect { filter: drop-shadow(0 0 4px var(--seat)) }
-.seat.chosen rect { stroke: #fff; stroke-width: 3; stroke-dasharray: none }
+.chosen .seat rect { stroke: #fff; stroke-width: 3; stroke-dasharray: none }
 .seat-map .rate { font-size: 10.5px; font-weight: 700 }
 .seat-map .fraction { font-size: 9px; font-weight: 400 }
 .zoomable-frame .seat-map { padding-bottom: 2.25rem }
-.zoomable-frame .seat { cursor: pointer }
+.seat-map [role=presentation] { cursor: pointer }
 
 .house { display: grid; gap: 0.75rem; margin: 0; padding: 1rem; border: 1px solid var(--border); border-radius: calc(var(--radius) * 1.5); background: radial-gradient(70% 60% at 50% 0, #4a1fc440, transparent), #08060f }
 .legend { display: flex; flex-wrap: wrap; justify-content: center; gap: 0.4rem 1.1rem; padding: 0; color: var(--muted-foreground); font-size: 0.8rem; list-style: none }
@@ -163,7 +163,8 @@ button.glow { width: 100%; min-height: 3rem; border: 0; background: var(--glow);
 @media (width < 56rem) {
   .scene { grid-template-columns: minmax(0, 1fr); gap: 1rem }
   .lightings { grid-auto-flow: column; grid-auto-columns: 16rem; overflow-x: auto }
-  .house { padding: 0.75rem 0.25rem }
+  .scene .stats { grid-template-columns: repeat(3, 1fr); gap: 0.75rem }
+  .house { padding: 0.75rem 0.5rem }
 }
 
 /* Before and after. The two small maps are read by color, and the large one has the detail. */

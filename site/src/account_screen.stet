@@ -1,22 +1,26 @@
 // A crew member's own account.
+import editing { Draft }
 import widgets/toasts
 import ../../src/account
 import ./layout { Backstage, Field }
 
 view AccountScreen() at "/account" in Backstage {
   live me = await Server.account.me()
+  var name = Draft.of(@me.name)
 
   <title>"Your account"</title>
   <hgroup><h1>"Your account"</h1><p>{@me.role.title}</p></hgroup>
   <div class="columns top">
     <form
       class="card"
+      edits={edit @name}
+      key={1}
       on.submit={
         await Server.account.rename(form)
         toasts.show("Your name has been changed.", kind: :success)
       }
     >
-      <Field label="Your name" name="name" value={@me.name} required autocomplete="name"/>
+      <Field label="Your name" value={edit @name} required autocomplete="name"/>
       <footer><button>"Change name"</button></footer>
     </form>
     <PasswordForm/>

@@ -32,12 +32,14 @@ pub view Diagram(report: SceneReport, edit chosen: Text) {
     <Zoomable label="Seating diagram" most={4.0}>
       <SeatMap seating={report.seating} label="Sightings from each seat">
         view seat(place) {
-          <RateSeat
-            seat={place}
-            tally={@tallies.get(place) else Tally {}}
+          // The keyboard chooses a seat from the list below, which saves a tab stop for each.
+          <g
+            role="presentation"
             class.chosen={place.label() == @chosen}
             on.click={@chosen = if @chosen == place.label() { "" } else { place.label() }}
-          />
+          >
+            <RateSeat seat={place} tally={@tallies.get(place) else Tally {}}/>
+          </g>
         }
       </SeatMap>
     </Zoomable>

@@ -20,6 +20,7 @@ view LightingScreen(production_id: Text) at "/crew/{production_id}/lighting" in 
           "Each form is judged under the lighting at its show's curtain-up, even if you log a change later."
         </p>
       </hgroup>
+      <button class="narrow-only" on.click={Window.focus("summary")}>"Log a change"</button>
       if @entries.is_empty() {
         <p class="empty">
           "Nothing has been logged. Log a change to compare sightings before and after it."
@@ -101,6 +102,7 @@ view ChangeForm(production_id: Text, choices: List<ListedScene>) {
     }
   }
 
+  // allow(unchecked-edit): This only adds an entry, and its fields start from the time now.
   <form
     class="card"
     on.submit={
@@ -111,6 +113,7 @@ view ChangeForm(production_id: Text, choices: List<ListedScene>) {
   >
     <h2>"Log a change"</h2>
     <Field
+      id="summary"
       label="What changed"
       name="summary"
       placeholder="Dimmed the left UV cannon"

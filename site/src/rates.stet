@@ -33,16 +33,10 @@ pub fn forms_text(tally: Tally) -> Text {
   "{tally.spotted} of {tally.returned.with_noun("form", "forms")}"
 }
 
-pub view RateSeat(seat: Seat, tally: Tally, ...g) {
+pub view RateSeat(seat: Seat, tally: Tally) {
   live description = "{seat.label()}: {forms_text(tally)}"
 
-  <g
-    class="seat {heat(tally).name}"
-    role="img"
-    aria-label={@description}
-    data-tip={@description}
-    ...
-  >
+  <g class="seat {heat(tally).name}" role="img" aria-label={@description} data-tip={@description}>
     <SeatShape/>
     if tally.returned == 0 {
       <text>"?"</text>

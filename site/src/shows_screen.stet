@@ -130,6 +130,7 @@ view NewShow(production_id: Text, latest: Moment?, on.close) {
 
   <dialog.Dialog aria-label="Schedule a show" on.close={on.close()}>
     <h2>"Schedule a show"</h2>
+    // allow(unchecked-edit): This only adds a show, and its fields start from a suggestion.
     <form
       on.submit={
         _ = await Server.shows.schedule(production_id, form)

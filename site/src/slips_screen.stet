@@ -10,7 +10,10 @@ view SlipsScreen(
   show_id: Text,
 ) at "/crew/{production_id}/shows/{show_id}" in InProduction {
   live sheet = await Server.shows.slips(show_id)
-  var address = window.location.host
+  var address = ""
+
+  // The server draws this screen first, and doesn't know the address that people reach it by.
+  task read_address { @address = window.location.host }
 
   <header class="screen-only">
     <hgroup>
