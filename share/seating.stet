@@ -23,6 +23,8 @@ pub fn Seating.has(self, seat: Seat) -> Bool {
 }
 
 pub fn Seating.seats(self) -> List<Seat> {
+  claim every seat in result { @has(seat) }
+
   var seats = List<Seat>()
   for index, size in @rows {
     for number in 1..=size { seats.push(Seat { row: index + 1, number }) }

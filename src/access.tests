@@ -1,4 +1,5 @@
 import server/access_test { Customer }
+import server/request_search
 import server/scenarios { anonymous, wait }
 import server/two_worlds
 import ./account { manager }
@@ -15,6 +16,11 @@ import ./state { Sighting }
 test "each role is refused whatever it isn't listed for" with scenarios {
   set_time_limit(5m)
   access_test.run(play, set_up_crew, [:shared("/*")])
+}
+
+test "no request breaks a rule or panics" (seed: request_search.Seed) with scenarios {
+  set_time_limit(5m)
+  request_search.run(play, seed, set_up_crew)
 }
 
 const for_anyone = """

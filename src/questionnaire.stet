@@ -14,6 +14,9 @@ pub data Question { key scene_id: Int, wording: Wording }
 pub data Questionnaire { title: Text, starts: Moment, seat: Seat, questions: List<Question> }
 
 export query open(_user: User?, db: State, now: Now, code: Text) -> Questionnaire by anyone {
+  // Neither of the audience's calls can look inside a saved form, or read another slip's code.
+  claim never uses private_rows.read_as
+
   slip = access.slip_with_code(db, code)
   check_usable(db, slip.key, slip.show, now)
   Questionnaire {
@@ -33,6 +36,8 @@ export mutation send(
   code: Text,
   sightings: List<Sighting>,
 ) by anyone {
+  claim never uses private_rows.read_as
+
   slip = access.slip_with_code(db, code)
   check_usable(db, slip.key, slip.show, tx.now)
   asked = scenes_played(slip.production, slip.show).map(scene => scene.id)

@@ -11,7 +11,7 @@ import ./prague
 import ./sample_story { house, SampleChange, SampleScene, show_days, turnout, visibility }
 import ./scene { Scene, Switch, Wording }
 import ./shows
-import ./state { Form, LightingChange, Production, Show, Sighting, slip_key, State }
+import ./state { Form, LightingChange, Production, Show, Sighting, slip_key, SlipKey, State }
 
 const minutes = 75
 
@@ -32,10 +32,37 @@ Sample is backend.Change {
 
     id = tx.new_id()
     db.productions.insert(id, production(on_day(tx.now, show_days[0], hour: 9)))
-    var maker = copy @maker, rng = random.new(7)
-    for day in show_days { add_show(edit db, edit tx, id, day, edit maker, edit rng) }
-    for change in SampleChange.all { log_change(edit db, edit tx, id, change) }
+    add_shows(edit db, id, tx.now, @maker)
+    add_forms(edit db, made_up_forms(id), tx.now)
+    for change in SampleChange.all {
+      db.lighting.insert((id, change.name), log_entry(change, tx.user_id, tx.now))
+    }
+
     id
+  }
+}
+
+fn show_id(production_id: Str, day: Int) -> Text { "{production_id}_{day}" }
+
+fn add_shows(edit db: State, production_id: Str, now: Moment, take maker: codes.Maker) {
+  for day in show_days {
+    invariant db.only_adds_slips_to(old db)
+
+    starts = on_day(now, day, hour: 20)
+    show = Show { production_id, starts, ends: starts + 1m * minutes }
+    shows.add_with_slips(edit db, show_id(production_id, day), show, edit maker)
+  }
+}
+
+// This leaves out the forms for shows that are still to come.
+fn add_forms(edit db: State, forms: [(SlipKey, Form)], now: Moment) {
+  for (key, form) in forms {
+    invariant every other: SlipKey {
+      identical(db.forms.row(other), (old db).forms.row(other))
+        or ((old db).forms.row(other) is none and db.may_have_form(other, now))
+    }
+
+    if db.may_have_form(key, now) { db.forms.insert(key, Private(state.crew, form)) }
   }
 }
 
@@ -54,24 +81,16 @@ fn production(opened: Moment) -> Production {
   Production { title: "Anna and the Golem (sample)", minutes, seating: house, scenes }
 }
 
-fn add_show(
-  edit db: State,
-  edit tx: Tx,
-  production_id: Str,
-  day: Int,
-  edit maker: codes.Maker,
-  edit rng: random.Rng,
-) {
-  (id, starts) = (tx.new_id(), on_day(tx.now, day, hour: 20))
-  show = Show { production_id, starts, ends: starts + 1m * minutes }
-  shows.add_with_slips(edit db, id, show, house, edit maker)
-  if show.ends > tx.now { return }
-
-  for seat in house.seats() {
-    if rng.chance(turnout(seat)) {
-      db.forms.insert(slip_key(id, seat), Private(state.crew, made_up_form(seat, day, edit rng)))
+fn made_up_forms(production_id: Str) -> List<(SlipKey, Form)> {
+  var forms = List<(SlipKey, Form)>(), rng = random.new(7)
+  for day in show_days {
+    for seat in house.seats() {
+      if not rng.chance(turnout(seat)) { continue }
+      forms.push((slip_key(show_id(production_id, day), seat), made_up_form(seat, day, edit rng)))
     }
   }
+
+  forms
 }
 
 fn made_up_form(seat: Seat, day: Int, edit rng: random.Rng) -> Form {
@@ -88,15 +107,13 @@ fn made_up_form(seat: Seat, day: Int, edit rng: random.Rng) -> Form {
   Form { asked: SampleScene.all.map(scene => scene.id()), sightings }
 }
 
-fn log_change(edit db: State, edit tx: Tx, production_id: Str, change: SampleChange) {
-  entry = LightingChange {
+fn log_entry(change: SampleChange, author_id: Str, now: Moment) -> LightingChange {
+  LightingChange {
     summary: change.summary,
     detail: change.detail,
     scope: :only([change.scene.id()]),
-    effective: on_day(tx.now, change.day, hour: 15),
-    author_id: tx.user_id,
-    logged: tx.now,
+    effective: on_day(now, change.day, hour: 15),
+    author_id,
+    logged: now,
   }
-
-  db.lighting.insert((production_id, tx.new_id()), entry)
 }

@@ -3,7 +3,7 @@ import calls { Seen }
 import time
 import server/backend { After, Now, Tx, User }
 import server/private_rows { Private }
-import ../share/seating { Seat, Seating }
+import ../share/seating { Seat }
 import ./access
 import ./codes
 import ./prague
@@ -58,23 +58,27 @@ NewShow is backend.Change {
 
     check_time(db, user, tx.now, id, show)
     var maker = copy @maker
-    add_with_slips(edit db, id, show, production.seating, edit maker)
+    add_with_slips(edit db, id, show, edit maker)
     id
   }
 }
 
-pub fn add_with_slips(
-  edit db: State,
-  id: Str,
-  show: Show,
-  seating: Seating,
-  edit maker: codes.Maker,
-) {
+pub fn add_with_slips(edit db: State, id: Str, show: Show, edit maker: codes.Maker) {
+  claim if succeeds { db.only_adds_slips_to(old db) }
+
+  seating = db.productions.get(show.production_id)?.seating else panic("productions are kept")
   db.shows.insert(id, show)
   for seat in seating.seats() {
-    var code = maker.next()
-    while db.slips.find(it => it.code, codes.fingerprint(code)) is not none { code = maker.next() }
-    db.slips.insert(slip_key(id, seat), Private(state.crew, code))
+    invariant db.only_adds_slips_to(old db)
+
+    db.slips.insert(slip_key(id, seat), Private(state.crew, unused_code(db, edit maker)))
+  }
+}
+
+fn unused_code(db: State, edit maker: codes.Maker) -> Text {
+  loop {
+    code = maker.next()
+    if db.slips.find(it => it.code, codes.fingerprint(code)) is none { return code }
   }
 }
 
@@ -122,7 +126,7 @@ export mutation move(
 
 export mutation cancel(user: User, edit db: State, seen: Seen<Booking>) {
   _ = show_to_change(db, user, seen)
-  for key in db.slips.keys_in(:under(seen.value.id)) { db.slips.remove(key) }
+  _ = db.slips.remove_range(:under(seen.value.id))
   db.shows.remove(seen.value.id)
 }
 

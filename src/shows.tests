@@ -99,8 +99,11 @@ test "the seating is fixed while there's a show" with test_tabs {
     _ = add_show(boss, faust, 1)
     expect not boss.open_tab("/crew/{faust}/setup").is_visible("Save seating")
     seating = boss.send(Server.productions.seating_of(faust))
-    change =
-      Server.productions.change_seating(faust, Edit.of(seating, Seating { ..seating, rows: [4] }))
+    change = Server.productions.change_seating(faust, Edit.of(seating, seating.Seating {
+      ..seating,
+      rows: [4],
+    }))
+
     expect boss.send(change) fails e and e.message.starts_with("The seating is fixed")
     boss.send(Server.shows.cancel(latest(boss, faust)))
     expect boss.send(change).rows == [4]

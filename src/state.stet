@@ -127,41 +127,51 @@ pub State is saved_state.Stored {
     manager_sets_up = productions.all_changes(before.productions, (_, _, _) => is_manager)
       and shows.all_changes(before.shows, (_, _, _) => is_manager)
       and slips.all_changes(before.slips, (_, _, _) => is_manager)
-    tx.guard_rule("only a stage manager sets up productions and shows", manager_sets_up)
+    kept_set_up =
+      tx.keeps_rule("only a stage manager sets up productions and shows", manager_sets_up)
+    proved require kept_set_up
 
     seating_stays = productions.all_changes(before.productions, (id, was, is_now) => {
       was is none or was?.seating == is_now?.seating or not before.has_shows(id)
     })
 
-    tx.guard_rule("the seating doesn't change while there's a show", seating_stays)
+    kept_seating = tx.keeps_rule("the seating doesn't change while there's a show", seating_stays)
+    proved require kept_seating
 
     is_for_a_seat =
       slips.all_changes(before.slips, (key, was, _) => { was is not none or after.has_seat(key) })
-    tx.guard_rule("a slip is for a seat at a show", is_for_a_seat)
+    kept_seats = tx.keeps_rule("a slip is for a seat at a show", is_for_a_seat)
+    proved require kept_seats
 
     code_stays = slips.all_changes(before.slips, (key, was, is_now) => {
       was is none or (is_now is none and not shows.has(key.0))
     })
 
-    tx.guard_rule("a slip keeps its code until its show is canceled", code_stays)
+    kept_codes = tx.keeps_rule("a slip keeps its code until its show is canceled", code_stays)
+    proved require kept_codes
 
     forms_stay = forms.all_old_rows(before.forms, _ => false)
-    tx.guard_rule("a form that has been returned is never changed or removed", forms_stay)
+    kept_forms = tx.keeps_rule("a returned form is never changed or removed", forms_stay)
+    proved require kept_forms
 
-    is_after_show = forms.all_changes(before.forms, (key, _, _) => {
-      slips.has(key) and shows.get(key.0) is some(show) and show.ends <= tx.now
-    })
+    is_after_show = forms.all_changes(before.forms, (key, _, _) => after.may_have_form(key, tx.now))
+    kept_timing = tx.keeps_rule("a form needs a slip, for a show that has ended", is_after_show)
+    proved require kept_timing
 
-    tx.guard_rule("a form needs a slip, for a show that has ended", is_after_show)
-
-    show_stays = shows.all_changes(before.shows, (id, _, _) => before.forms.count_under(id) == 0)
-    tx.guard_rule("a show isn't moved or canceled once a form is back", show_stays)
+    show_stays = shows.all_changes(
+      before.shows,
+      (id, was, _) => was is none or before.forms.count_under(id) == 0,
+    )
+    kept_shows = tx.keeps_rule("a show isn't moved or canceled once a form is back", show_stays)
+    proved require kept_shows
 
     is_own_entry = lighting.all_changes(before.lighting, (_, was, is_now) => {
       was is not none or (is_now?.author_id == tx.user_id and may(tx, :log_lighting))
     })
 
-    tx.guard_rule("a technician or a stage manager logs a change in their own name", is_own_entry)
+    kept_authors =
+      tx.keeps_rule("a technician or a stage manager logs a change in their own name", is_own_entry)
+    proved require kept_authors
 
     is_only_withdrawn = lighting.all_changes(before.lighting, (_, was, is_now) => {
       entry = was else return true
@@ -170,24 +180,35 @@ pub State is saved_state.Stored {
         and (is_manager or entry.author_id == tx.user_id)
     })
 
-    tx.guard_rule(
+    kept_log = tx.keeps_rule(
       "a change can only be withdrawn, by its author or a stage manager",
       is_only_withdrawn,
     )
+    proved require kept_log
   }
 }
 
-// A visitor's change has the lowest rank too, so it's told apart by having no user.
-fn may(tx: saved_state.Tx, action: Action) -> Bool {
-  tx.user_id != "" and roles.with_rank(tx.role).may(action)
-}
+// A visitor's change has the lowest rank, which may do nothing that the rules ask about.
+fn may(tx: saved_state.Tx, action: Action) -> Bool { roles.with_rank(tx.role).may(action) }
 
 pub fn State.has_shows(self, production_id: Str) -> Bool {
   @shows.count_by(it => it.production, production_id) > 0
 }
 
-fn State.has_seat(self, key: SlipKey) -> Bool {
+pub fn State.has_seat(self, key: SlipKey) -> Bool {
   @shows.get(key.0) is some(show)
     and @productions.get(show.production_id) is some(production)
     and production.seating.has(seat_of(key))
+}
+
+pub fn State.may_have_form(self, key: SlipKey, now: Moment) -> Bool {
+  @slips.has(key) and @shows.get(key.0) is some(show) and show.ends <= now
+}
+
+// For the proofs of loops that make slips. Every earlier slip stays, and each new one has a seat.
+pub spec fn State.only_adds_slips_to(self, earlier: State) -> Bool {
+  every key: SlipKey {
+    identical(@slips.row(key), earlier.slips.row(key))
+      or (earlier.slips.row(key) is none and @has_seat(key))
+  }
 }

@@ -92,7 +92,7 @@ test "no two slips have the same code" {
   expect not starting_state().slips.has_conflict(("monday", 1, 2), slip("NEW"))
 }
 
-test "a form that has been returned is never changed or removed" {
+test "a returned form is never changed or removed" {
   role: Role? = each(none, :stage_manager)
   expect not is_allowed(role, db => db.forms.put(("monday", 2, 1), form([2])))
   expect not is_allowed(role, db => db.forms.remove(("monday", 2, 1)))
