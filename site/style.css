@@ -76,6 +76,8 @@ h2 { font-size: 1.25rem }
 .slips header { display: flex; justify-content: space-between; gap: 2mm }
 .slips header b { display: block; font: 600 11pt var(--font-heading) }
 .slips header strong { font-size: 18pt; line-height: 1; white-space: nowrap }
+.slips p { margin: 0; font-size: 8pt }
+.slips address { font-style: normal; font-weight: 700; text-align: center }
 .slips small { color: #444; font-size: 8pt }
 .slips code { padding: 1.5mm; border: 1px solid #111; background: none; color: inherit; font-size: 14pt; font-weight: 700; letter-spacing: 0.08em; text-align: center }
 
@@ -92,6 +94,7 @@ h2 { font-size: 1.25rem }
 .welcome > button { margin: 1rem auto }
 .foyer h1:focus { outline: none }
 .footnote { color: var(--muted-foreground); font-size: 0.85rem; text-align: center }
+.footnote.links { display: flex; justify-content: center; gap: 1.5rem }
 .slip-code { height: 3.5rem; font: 600 1.5rem ui-monospace, monospace; letter-spacing: 0.12em; text-align: center; text-transform: uppercase }
 button.glow { width: 100%; min-height: 3rem; border: 0; background: var(--glow); color: #131a00; font-size: 1.05rem; font-weight: 700; box-shadow: 0 0 1.5rem #c8ff4d40 }
 .ticket { display: grid; grid-template-columns: 1fr auto; border: 1px solid #9a78ff; border-radius: var(--radius); background: #7c4dff26; overflow-wrap: anywhere }

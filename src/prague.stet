@@ -20,6 +20,9 @@ pub fn date_at(moment: Moment) -> time.Date { theater_zone().to_local(moment).da
 
 pub fn describe(moment: Moment) -> Text { theater_zone().format("%H:%M on %-d %B", moment) }
 
+// For a message that's read in several languages.
+pub fn in_digits(moment: Moment) -> Text { theater_zone().format("%H:%M (%-d. %-m. %Y)", moment) }
+
 fn in_utc(date: Str, clock: Str) -> Text {
   day = time.Date.parse(date) else panic("that's a date")
   "{moment_at(day, time.TimeOfDay.parse(clock) else panic("that's a time"))}"

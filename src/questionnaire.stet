@@ -61,7 +61,8 @@ fn check_usable(db: State, key: SlipKey, show: Show, now: Moment) {
   }
 
   if now < show.ends {
-    fail calls.invalid("Enjoy the show first! That code works from {prague.describe(show.ends)}.")
+    fail calls.invalid("Enjoy the show first! That code works from \{time}.")
+      .with_value("time", prague.in_digits(show.ends))
   }
 }
 

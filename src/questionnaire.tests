@@ -34,14 +34,14 @@ test "a code opens the form for its own seat and show, once that has ended" {
     (monday, tuesday) = (add_show(boss, faust, 1), add_show(boss, faust, 2))
     code = code_of(boss, monday, "B2")
     wait(10h + 59m)
-    too_soon = "Enjoy the show first! That code works from 21:00 on 1 March."
+    too_soon = "Enjoy the show first! That code works from 21:00 (1. 3. 2027)."
     expect anonymous().send(Server.questionnaire.open(code)) fails e and e.message == too_soon
     expect report(boss, monday, "B2", []) fails e and e.message == too_soon
 
     wait(1m)
     form = anonymous().send(Server.questionnaire.open(code))
     expect form.seat.label() == "B2" and prague.describe(form.starts) == "20:00 on 1 March"
-    expect report(boss, tuesday, "B2", []) fails e and e.message.contains("21:00 on 2 March")
+    expect report(boss, tuesday, "B2", []) fails e and e.message.contains("21:00 (2. 3. 2027)")
   })
 }
 
@@ -146,6 +146,21 @@ test "a visitor mistypes their code, corrects it and ticks two scenes" with test
     tab.click("Enter another slip's code")
     enter(tab, code)
     expect tab.is_visible(used)
+  })
+}
+
+test "a visitor answers in Czech, and is refused in Czech" with test_tabs {
+  play(() => {
+    (code, tab) = (usable_code(), open_tab("/"))
+    tab.click("Česky")
+    tab.type("Kód z lístku ve vašem programu", code)
+    tab.click("Pokračovat")
+    for scene in ["Fish", "Moon"] { tab.click(scene) }
+    tab.click("Odeslat 2 scény")
+    tab.click("Zadat kód z dalšího lístku")
+    tab.type("Kód z lístku ve vašem programu", code)
+    tab.click("Pokračovat")
+    expect tab.is_visible("Tento kód už byl použit. Každý lístek platí jen jednou.")
   })
 }
 

@@ -157,7 +157,7 @@ test "front of house print each seat's code on its slip, and can't change the sh
     tab.click("Slips for Mon 1 Mar 2027, 20:00")
     seats: List<Text> = ["A1", "A2", "B1", "B2", "B3"]
     expect tab.texts(css(".slips strong")) == seats
-    expect tab.texts(css(".slips p b")).all(address => not address.is_empty())
+    expect tab.texts(css(".slips address")).all(address => not address.is_empty())
     expect tab.texts(css(".slips code")) == seats.map(seat => code_of(boss, show, seat))
     expect not technician()
       .open_tab("/crew/{faust}/shows")

@@ -2,6 +2,7 @@
 import icons { Icon }
 import ../../src/questionnaire { Question, Questionnaire }
 import ../../src/state { Sighting }
+import ./audience_words { say, say_parts }
 import ./layout { Field, Foyer }
 import ./prague_time { day_and_time }
 
@@ -34,15 +35,17 @@ view CodeForm(on.open: Opened) {
   }
 
   <hgroup class="welcome">
-    <h1>"Did you see " <em>"anyone"</em> " in the dark?"</h1>
-    <p>
-      "Everything that flew tonight was carried by someone in black. You weren't meant to see them, so tell us if you did."
-    </p>
+    <h1>
+      for index, part in say_parts(:welcome) key index {
+        if part.tag == "em" { <em>{part.text}</em> } else { {part.text} }
+      }
+    </h1>
+    <p>{say(:introduction)}</p>
   </hgroup>
   <form class="card" data-never-store="" on.submit={await open(form)}>
     <Field
       class="slip-code"
-      label="The code on your program slip"
+      label={say(:code_label)}
       name="code"
       placeholder="XXXXX-XXXXX"
       required
@@ -50,10 +53,13 @@ view CodeForm(on.open: Opened) {
       autocapitalize="characters"
       spellcheck="false"
     />
-    <button class="glow">"Continue"</button>
+    <button class="glow">{say(:open_form)}</button>
   </form>
-  <p class="footnote">
-    "It takes a minute, and we don't ask who you are. " <a href="/crew">"Crew sign-in"</a>
+  <p class="footnote">{say(:reassurance)}</p>
+  <p class="footnote links">
+    <a href="?lang=en-GB" lang="en">"English"</a>
+    <a href="?lang=cs" lang="cs">"Česky"</a>
+    <a href="/crew">{say(:crew_sign_in)}</a>
   </p>
 }
 
@@ -69,29 +75,21 @@ view SceneTicks(opened: Opened, on.sent: Int, on.back) {
 
   <div class="ticket">
     <div><b>{@asked.title}</b><small>{day_and_time(@asked.starts)}</small></div>
-    <div class="stub"><small>"Seat"</small><b>{@asked.seat.label()}</b></div>
+    <div class="stub"><small>{say(:seat)}</small><b>{@asked.seat.label()}</b></div>
   </div>
   <hgroup>
-    <h1 tabindex="-1" autofocus>"In which scenes did you spot someone?"</h1>
-    <p>
-      "A hand, a hood or a moving shadow all count. If you saw nobody, that helps us just as much."
-    </p>
+    <h1 tabindex="-1" autofocus>{say(:question)}</h1>
+    <p>{say(:what_counts)}</p>
   </hgroup>
   <form data-never-store="" on.submit={await send()}>
     <ul class="ticks">
       for question in @asked.questions { <SceneTick question={question} ticks={edit @ticks}/> }
     </ul>
-    <button class="glow">
-      if @ticks.size == 0 {
-        "Send: I saw nobody"
-      } else {
-        "Send {@ticks.size.with_noun("sighting", "sightings")}"
-      }
-    </button>
+    <button class="glow">{say(:send(@ticks.size))}</button>
   </form>
   <p class="footnote">
-    "Your code works once, so you can't change your answers afterward. "
-    <button class="link" on.click={on.back()}>"This isn't my seat"</button>
+    "{say(:works_once)} "
+    <button class="link" on.click={on.back()}>{say(:wrong_seat)}</button>
   </p>
 }
 
@@ -112,8 +110,8 @@ view SceneTick(question: Question, edit ticks: Map<Int, Text>) {
     </label>
     if @ticks.get(@id) is some(note) {
       <input
-        aria-label="What gave them away in {@title}?"
-        placeholder="What gave them away? (optional)"
+        aria-label={say(:note_label(@title))}
+        placeholder={say(:note_hint)}
         maxlength="200"
         autocomplete="off"
         value={note}
@@ -126,14 +124,10 @@ view SceneTick(question: Question, edit ticks: Map<Int, Text>) {
 view Thanks(seat: Str, ticked: Int, on.another) {
   <div class="welcome stack">
     <Icon name={icons.sparkles}/>
-    <h1 tabindex="-1" autofocus>"Thank you, seat {seat}"</h1>
+    <h1 tabindex="-1" autofocus>{say(:thanks(seat))}</h1>
     <p>
-      if ticked == 0 {
-        "You saw nobody, which is just what our performers hoped to hear."
-      } else {
-        "You spotted someone in {ticked.with_noun("scene", "scenes")}. That tells our technicians where to look."
-      }
+      if ticked == 0 { {say(:saw_nobody)} } else { {say(:saw_someone(ticked))} }
     </p>
-    <button on.click={on.another()}>"Enter another slip's code"</button>
+    <button on.click={on.another()}>{say(:another_code)}</button>
   </div>
 }

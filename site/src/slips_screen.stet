@@ -39,7 +39,9 @@ view PrintedSlip(sheet: Sheet, slip: Slip, address: Str) {
       <div><b>{sheet.title}</b><small>{day_and_time(sheet.starts)}</small></div>
       <strong>{slip.seat.label()}</strong>
     </header>
-    <p>"Did you spot anyone in the dark? After the show, tell us at " <b>{address}</b></p>
+    <p>"Did you spot anyone in the dark? Tell us after the show."</p>
+    <p lang="cs">"Zahlédli jste někoho ve tmě? Dejte nám po představení vědět."</p>
+    <address>{address}</address>
     if slip.is_used { <code><s>{slip.code}</s> " used"</code> } else { <code>{slip.code}</code> }
   </li>
 }
