@@ -33,6 +33,8 @@ h2 { font-size: 1.25rem }
 .cards h2 a { color: inherit; text-decoration: none }
 .cards h2 a::after { content: ""; position: absolute; inset: 0 }
 
+.refusal { max-width: 36rem; margin: 4rem auto; padding-inline: 1rem; text-align: center }
+.refusal h1 { font-size: 1.5rem }
 .sign-in { width: 100%; max-width: 24rem; margin-inline: auto }
 .signed-out { visibility: hidden }
 .sign-in-again { width: 26rem; border: 0; background: none; box-shadow: none }
@@ -82,6 +84,7 @@ h2 { font-size: 1.25rem }
 .slips code { padding: 1.5mm; border: 1px solid #111; background: none; color: inherit; font-size: 14pt; font-weight: 700; letter-spacing: 0.08em; text-align: center }
 
 @media print {
+  html.dark { color-scheme: light }
   .screen-only, .shell:has(.slips) :is(.production-bar, .shell > header) { display: none }
 }
 

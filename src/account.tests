@@ -49,3 +49,13 @@ test "someone changes the name that the crew see" with scenarios, test_tabs {
     expect tab.has_text(css(".shell > header"), "Věra")
   })
 }
+
+test "a visitor who opens a crew screen is asked to sign in, and then gets there"
+    with scenarios, test_tabs {
+  play(() => {
+    tab = open_tab("/people")
+    expect tab.has_text(css(".foyer"), "Stage door")
+    sign_in_by_form(tab, "admin", "a-password")
+    expect tab.is_visible("Invite someone")
+  })
+}

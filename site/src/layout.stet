@@ -24,7 +24,9 @@ pub view Layout(children: view()) {
 }
 
 // Goes around the screens that anyone may open.
-pub view Foyer(children: view()) in Layout {
+pub view Foyer(children: view()) in Layout { <FoyerFrame>children()</FoyerFrame> }
+
+pub view FoyerFrame(children: view()) {
   <div class="foyer">
     <header><a class="brand" href="/"><Brand/></a></header>
     <main class="stack">children()</main>
