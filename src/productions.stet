@@ -4,7 +4,7 @@ import server/backend { Tx, User }
 import ../share/seating { Seating }
 import ./access
 import ./scene { Title }
-import ./state { Minutes, Production, State }
+import ./state { Minutes, Production, Show, State }
 
 pub data Details { title: Title, minutes: Minutes }
 
@@ -54,16 +54,25 @@ export mutation add(user: User, edit db: State, edit tx: Tx, details: Details) -
   id
 }
 
-// Shows that are already scheduled keep the running time that they were given.
 export mutation change_details(
   user: User,
   edit db: State,
+  edit tx: Tx,
   id: Text,
   change: Edit<Details>,
 ) -> Details {
   saved = access.production(db, user, id, :manage)
   details = change.over(details_of(saved))
   db.productions.put(id, Production { ..saved, title: details.title, minutes: details.minutes })
+
+  // The running time says when a show's codes start to work, so shows that are to come follow it.
+  for (show_id, _) in access.shows(db, user, id) {
+    show = access.show(db, user, show_id, :manage)
+    if show.starts > tx.now and db.forms.count_under(show_id) == 0 {
+      db.shows.put(show_id, Show { ..show, ends: show.starts + 1m * details.minutes })
+    }
+  }
+
   details
 }
 

@@ -1,8 +1,10 @@
+import calls { Edit }
 import tasks
 import test_tabs { BrowserTab, css, open_tab }
 import server/scenarios { anonymous, kill, start, stored_rows, TestClient, wait }
 import ./account { manager }
 import ./main { play }
+import ./productions { Details }
 import ./scenes { add_faust, clock, fish, moon }
 import ./shows { add_show, at, code_of, latest, march }
 
@@ -42,6 +44,20 @@ test "a code opens the form for its own seat and show, once that has ended" {
     form = anonymous().send(Server.questionnaire.open(code))
     expect form.seat.label() == "B2" and prague.describe(form.starts) == "20:00 on 1 March"
     expect report(boss, tuesday, "B2", []) fails e and e.message.contains("21:00 (2. 3. 2027)")
+  })
+}
+
+test "a new running time applies to the shows that haven't begun" {
+  play(() => {
+    boss = manager()
+    faust = add_faust(boss)
+    (monday, tuesday) = (add_show(boss, faust, 1), add_show(boss, faust, 2))
+    wait(11h)
+    longer =
+      Edit.of(Details { title: "Faust", minutes: 60 }, Details { title: "Faust", minutes: 90 })
+    _ = boss.send(Server.productions.change_details(faust, longer))
+    report(boss, monday, "A1", [])
+    expect report(boss, tuesday, "A1", []) fails e and e.message.contains("21:30 (2. 3. 2027)")
   })
 }
 
