@@ -5,6 +5,7 @@ import ./account { manager, sign_in_by_form }
 import ./main { play }
 import ./people { technician, usher }
 import ./productions { add_production }
+import ./questionnaire
 import ./scenes { add_faust }
 
 with scenarios
@@ -85,6 +86,7 @@ test "a show that's moved keeps its codes, and can't be canceled from a screen t
       and e.message == "That time has already passed."
     boss.send(Server.shows.move(as_it_was, march(1), at(20, 30)))
     expect code_of(boss, show, "A1") == code
+    expect boss.send(Server.questionnaire.open(code)) fails e and e.message.contains("from 21:30")
     expect boss.send(Server.shows.cancel(as_it_was)) fails e and e.code == "changed_elsewhere"
     boss.send(Server.shows.cancel(latest(boss, faust)))
     expect boss.send(Server.shows.list(faust)).is_empty()

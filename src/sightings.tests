@@ -1,4 +1,4 @@
-import test_tabs { BrowserTab, css }
+import test_tabs { BrowserTab, css, open_tab }
 import server/scenarios { anonymous, TestClient, wait }
 import ./account { manager }
 import ./lighting { log_change }
@@ -90,6 +90,16 @@ test "a form says nothing about a scene that was added after its show, or anothe
   })
 }
 
+test "a planned change, and a show that's still to come, don't count yet" {
+  play(() => {
+    boss = manager()
+    faust = play_faust(boss)
+    _ = (add_show(boss, faust, 6), add_show(boss, faust, 9), log_change(boss, faust, "Gauze", 8))
+    shown = boss.send(Server.sightings.of_scene(faust, fish, ""))
+    expect shown.lightings.map(it => it.period.shows.size) == [2, 2] and shown.position == 1
+  })
+}
+
 test "technicians see the sightings, and front of house and visitors don't" {
   play(() => {
     faust = play_faust(manager())
@@ -134,6 +144,38 @@ test "the diagram shows each seat's rate under the chosen lighting" with test_ta
     expect tab.is_visible("Seat A1: 2 of 2 forms") and tab.count(css(".notes li")) == 0
     tab.type("Seat", "A2")
     expect tab.is_visible("Seat A2: 1 of 1 form") and tab.count(css(".notes li")) == 1
+  })
+}
+
+test "what a visitor ticks and writes reaches that scene's diagram, at their seat" with test_tabs {
+  play(() => {
+    boss = manager()
+    faust = add_faust(boss)
+    code = code_of(boss, add_show(boss, faust, 1), "B1")
+    wait(11h)
+    visitor = open_tab("/", browser: "phone")
+    visitor.type("The code on your program slip", code)
+    visitor.click("Continue")
+    visitor.click("Moon")
+    visitor.type("What gave them away in Moon?", " A <b>white</b> wrist ")
+    visitor.click("Send 1 sighting")
+
+    tab = boss.open_tab("/crew/{faust}/scenes/{moon}")
+    expect seat_texts(tab, ".house") == ["?", "?", "100% 1/1", "?", "?"]
+    expect tab.texts(css(".notes q")) == ["A <b>white</b> wrist"]
+    expect totals(boss, faust, fish) == ["0 of 1"]
+  })
+}
+
+test "the diagram has row A nearest the stage, and seat 1 on the left" with test_tabs {
+  play(() => {
+    boss = manager()
+    tab = boss.open_tab("/crew/{add_faust(boss)}/scenes/{fish}")
+    [a1, b1, b2] = ["A1", "B1", "B2"].map(
+      seat => tab.bounding_box(css(".seat[aria-label^='{seat}:']"))
+    ) else panic("that's three")
+    expect tab.bounding_box(css(".stage")).y < a1.y < b1.y
+    expect b1.x + b1.width < b2.x
   })
 }
 
