@@ -33,9 +33,16 @@ The brief doesn't settle these. Each says what the app does for now.
 ## Other rules that you'd notice
 - Visitors have no accounts. The crew join by invitation only.
 - Every date and time is Prague's, wherever the reader is.
-- Rows are lettered from the stage, and seats are numbered from the left as you face it.
-- A show can't be scheduled for a time that has passed.
+- Rows are lettered from the stage, and seats are numbered from the left as you face it. There can be 26 rows of 40, and a new production starts with the newest one's seating.
+- A show can't be scheduled for a time that has passed, to overlap another of its production, or before there are scenes.
+- A show ends when its production's running time is up. Changing that time affects the shows that haven't begun.
+- A show that's moved keeps its codes, and a canceled one's stop working.
+- A code's case, spaces and dashes don't matter. O is read as 0, and I and L as 1.
 - A form asks about the scenes that were in the running order when its show began. A scene that's added, cut or brought back later makes no difference to it.
-- A form with nothing ticked counts, as a report that nobody was seen.
+- A form with nothing ticked counts, as a report that nobody was seen. Each tick may have a note of up to 200 characters.
 - A lighting change applies to the scenes that it names, or to every scene. It may be logged late or ahead of time. One that takes effect exactly at curtain-up is in force for that show.
 - Changes with no show between them are compared as one, since no audience saw them apart.
+- A comparison is between one lighting and the one just before it. It warns if either has under 20 forms.
+- A withdrawn change stays in the log, and forms are judged as if it had never been made.
+- A production can be archived but not deleted, and its codes go on working.
+- The sample can only be loaded while there's no production.
