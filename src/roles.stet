@@ -31,3 +31,10 @@ pub table Role.may(self, action: Action) -> Bool {
   :technician     | :see_sightings or :log_lighting => true
   _               | _                               => false
 }
+
+// The store's rules and the exports both ask the table, so only these would notice a slip in it.
+claim every role: Role { role.may(:manage) == (role is :stage_manager) }
+
+claim every role: Role {
+  role.may(:log_lighting) == (role is :technician | :stage_manager)
+}
