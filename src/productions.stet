@@ -66,8 +66,7 @@ export mutation change_details(
   db.productions.put(id, Production { ..saved, title: details.title, minutes: details.minutes })
 
   // The running time says when a show's codes start to work, so shows that are to come follow it.
-  for (show_id, _) in access.shows(db, user, id) {
-    show = access.show(db, user, show_id, :manage)
+  for (show_id, show) in access.shows(db, user, id) {
     if show.starts > tx.now and db.forms.count_under(show_id) == 0 {
       db.shows.put(show_id, Show { ..show, ends: show.starts + 1m * details.minutes })
     }

@@ -61,6 +61,23 @@ test "a new running time applies to the shows that haven't begun" {
   })
 }
 
+test "a show that's put off after it began takes the running time as it is now" {
+  play(() => {
+    boss = manager()
+    faust = add_faust(boss)
+    show = add_show(boss, faust, 1)
+    wait(11h)
+    longer =
+      Edit.of(Details { title: "Faust", minutes: 60 }, Details { title: "Faust", minutes: 90 })
+    _ = boss.send(Server.productions.change_details(faust, longer))
+    boss.send(Server.shows.move(latest(boss, faust), march(2), at(20)))
+    wait(24h + 29m)
+    expect report(boss, show, "A1", []) fails e and e.message.contains("21:30 (2. 3. 2027)")
+    wait(1m)
+    report(boss, show, "A1", [])
+  })
+}
+
 test "a code is still used after a restart" {
   play(() => {
     code = usable_code()

@@ -108,7 +108,7 @@ fn show_to_change(db: State, user: User, seen: Seen<Booking>) -> Show {
   show
 }
 
-// The slips keep their codes.
+// The slips keep their codes. The running time may have changed since the show began.
 export mutation move(
   user: User,
   edit db: State,
@@ -119,7 +119,8 @@ export mutation move(
 ) {
   show = show_to_change(db, user, seen)
   starts = prague.moment_at(date, clock)
-  moved = Show { ..show, starts, ends: starts + (show.ends - show.starts) }
+  minutes = access.production(db, user, show.production_id, :manage).minutes
+  moved = Show { ..show, starts, ends: starts + 1m * minutes }
   check_time(db, user, tx.now, seen.value.id, moved)
   db.shows.put(seen.value.id, moved)
 }

@@ -165,6 +165,15 @@ pub State is saved_state.Stored {
     kept_shows = tx.keeps_rule("a show isn't moved or canceled once a form is back", show_stays)
     proved require kept_shows
 
+    ends_on_time = shows.all_changes(before.shows, (_, _, is_now) => {
+      show = is_now else return true
+      productions.get(show.production_id) is some(production)
+        and show.ends == show.starts + 1m * production.minutes
+    })
+
+    kept_ends = tx.keeps_rule("a show is saved with its production's running time", ends_on_time)
+    proved require kept_ends
+
     is_own_entry = lighting.all_changes(before.lighting, (_, was, is_now) => {
       was is not none or (is_now?.author_id == tx.user_id and may(tx, :log_lighting))
     })

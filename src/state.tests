@@ -12,7 +12,7 @@ fn starting_state() -> State {
   start.slips.insert(("monday", 1, 1), slip("CODE-A1"))
   start.slips.insert(("monday", 2, 1), slip("CODE-B1"))
   start.forms.insert(("monday", 2, 1), form([1]))
-  start.shows.insert("playing", Show { ..monday(), ends: Moment.epoch() + 1ms })
+  start.shows.insert("playing", show_at(Moment.epoch() - 80m + 1ms))
   start.slips.insert(("playing", 1, 1), slip("CODE-LATER"))
   start.lighting.insert(("faust", "anns"), change_by("ann"))
   start.lighting.insert(("faust", "bos"), change_by("bo"))
@@ -36,10 +36,10 @@ fn change_by(author_id: Str) -> LightingChange {
   }
 }
 
-// This ended an hour before the change that's being tested.
-fn monday() -> Show {
-  Show { production_id: "faust", starts: Moment.epoch() - 2h, ends: Moment.epoch() - 1h }
-}
+fn show_at(starts: Moment) -> Show { Show { production_id: "faust", starts, ends: starts + 80m } }
+
+// This ended before the change that's being tested.
+fn monday() -> Show { show_at(Moment.epoch() - 2h) }
 
 fn form(asked: List<Int>) -> Private<Form> { Private(crew, Form { asked, sightings: [] }) }
 
@@ -105,10 +105,15 @@ test "a form needs a slip, for a show that has ended" {
 }
 
 test "a show isn't moved or canceled once a form is back" {
-  moved = Show { ..monday(), starts: Moment.epoch() - 3h }
+  moved = show_at(Moment.epoch() - 3h)
   expect is_allowed(:stage_manager, db => db.shows.put("playing", moved))
   expect not is_allowed(:stage_manager, db => db.shows.put("monday", moved))
   expect not is_allowed(:stage_manager, db => db.shows.remove("monday"))
+}
+
+test "a show is saved with its production's running time" {
+  wrong = Show { ..monday(), ends: monday().starts + each(-80m, 79m, 81m) }
+  expect not is_allowed(:stage_manager, db => db.shows.put(each("playing", "new"), wrong))
 }
 
 test "a technician or a stage manager logs a change in their own name" {
