@@ -46,7 +46,7 @@ fn show_id(production_id: Str, day: Int) -> Text { "{production_id}_{day}" }
 
 fn add_shows(edit db: State, production_id: Str, now: Moment, take maker: codes.Maker) {
   for day in show_days {
-    invariant db.only_adds_slips_to(old db)
+    invariant db.only_adds_shows_to(old db)
 
     starts = on_day(now, day, hour: 20)
     show = Show { production_id, starts, ends: starts + 1m * minutes }

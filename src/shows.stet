@@ -64,12 +64,12 @@ NewShow is backend.Change {
 }
 
 pub fn add_with_slips(edit db: State, id: Str, show: Show, edit maker: codes.Maker) {
-  claim if succeeds { db.only_adds_slips_to(old db) }
+  claim if succeeds { db.only_adds_shows_to(old db) }
 
   seating = db.productions.get(show.production_id)?.seating else panic("productions are kept")
   db.shows.insert(id, show)
   for seat in seating.seats() {
-    invariant db.only_adds_slips_to(old db)
+    invariant db.only_adds_shows_to(old db)
 
     db.slips.insert(slip_key(id, seat), Private(state.crew, unused_code(db, edit maker)))
   }

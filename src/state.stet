@@ -131,18 +131,6 @@ pub State is saved_state.Stored {
       tx.keeps_rule("only a stage manager sets up productions and shows", manager_sets_up)
     proved require kept_set_up
 
-    seating_stays = productions.all_changes(before.productions, (id, was, is_now) => {
-      was is none or was?.seating == is_now?.seating or not before.has_shows(id)
-    })
-
-    kept_seating = tx.keeps_rule("the seating doesn't change while there's a show", seating_stays)
-    proved require kept_seating
-
-    is_for_a_seat =
-      slips.all_changes(before.slips, (key, was, _) => { was is not none or after.has_seat(key) })
-    kept_seats = tx.keeps_rule("a slip is for a seat at a show", is_for_a_seat)
-    proved require kept_seats
-
     code_stays = slips.all_changes(before.slips, (key, was, is_now) => {
       was is none or (is_now is none and not shows.has(key.0))
     })
@@ -195,7 +183,82 @@ pub State is saved_state.Stored {
     )
     proved require kept_log
   }
+
+  // These keep the rows in agreement, and a new release also tests them on the rows that it finds.
+  // A reference can be broken from either end, so each has a rule for both.
+  fn invariants(before: State, after: State, edit checks: saved_state.Checks) {
+    State { productions, shows, slips, forms, lighting, .. } = after
+
+    is_kept = productions.all_changes(before.productions, (_, _, is_now) => is_now is not none)
+    kept_productions = checks.keeps_rule("a production is never removed", is_kept)
+    proved require kept_productions
+
+    has_production =
+      shows.all_new_values(before.shows, show => show.production_id, id => productions.has(id))
+    kept_production_ids = checks.keeps_rule("a show is of a production", has_production)
+    proved require kept_production_ids
+
+    seating_stays = productions.all_changes(before.productions, (id, was, is_now) => {
+      was is none or was?.seating == is_now?.seating or not after.has_shows(id)
+    })
+
+    kept_seating =
+      checks.keeps_rule("the seating doesn't change while there's a show", seating_stays)
+    proved require kept_seating
+
+    is_for_a_seat =
+      slips.all_changes(before.slips, (key, _, is_now) => is_now is none or after.has_seat(key))
+    kept_seats = checks.keeps_rule("a slip is for a seat at a show", is_for_a_seat)
+    proved require kept_seats
+
+    no_slip_left = shows.all_changes(before.shows, (id, was, is_now) => {
+      was is none or was?.production_id == is_now?.production_id or slips.count_under(id) == 0
+    })
+
+    kept_slips = checks.keeps_rule("a show that has slips stays, with its production", no_slip_left)
+    proved require kept_slips
+
+    has_slip = forms.all_changes(before.forms, (key, _, is_now) => is_now is none or slips.has(key))
+      and slips.all_changes(
+        before.slips,
+        (key, _, is_now) => is_now is not none or not forms.has(key),
+      )
+    kept_form_slips = checks.keeps_rule("a form has a slip", has_slip)
+    proved require kept_form_slips
+
+    is_in_a_log = lighting.all_changes(
+      before.lighting,
+      (key, was, _) => was is not none or productions.has(key.0),
+    )
+    kept_logs = checks.keeps_rule("a lighting change is to a production", is_in_a_log)
+    proved require kept_logs
+
+    proved require if before.is_valid() and checks.have_passed() { after.is_valid() }
+  }
 }
+
+// What the invariants add up to, said of every row and not just of those that a change touches.
+pub spec fn State.is_valid(self) -> Bool {
+  shows_fit = every id: Text {
+    if @shows.row(id) is some(show) { @productions.has(show.production_id) }
+  }
+
+  slips_fit = every key: SlipKey {
+    if @slips.has(key) { @has_seat(key) }
+  }
+
+  forms_fit = every key: SlipKey {
+    if @forms.has(key) { @slips.has(key) }
+  }
+
+  log_fits = every key: (Text, Text) {
+    if @lighting.has(key) { @productions.has(key.0) }
+  }
+
+  shows_fit and slips_fit and forms_fit and log_fits
+}
+
+pub proof fn new_state_is_valid() { claim State {}.is_valid() }
 
 // A visitor's change has the lowest rank, which may do nothing that the rules ask about.
 fn may(tx: saved_state.Tx, action: Action) -> Bool { roles.with_rank(tx.role).may(action) }
@@ -214,9 +277,13 @@ pub fn State.may_have_form(self, key: SlipKey, now: Moment) -> Bool {
   @slips.has(key) and @shows.get(key.0) is some(show) and show.ends <= now
 }
 
-// For the proofs of loops that make slips. Every earlier slip stays, and each new one has a seat.
-pub spec fn State.only_adds_slips_to(self, earlier: State) -> Bool {
-  every key: SlipKey {
+// For the proofs of loops that add shows. Every earlier row stays, and each new slip has a seat.
+pub spec fn State.only_adds_shows_to(self, earlier: State) -> Bool {
+  shows_stay = every id: Text {
+    identical(@shows.row(id), earlier.shows.row(id)) or earlier.shows.row(id) is none
+  }
+
+  shows_stay and every key: SlipKey {
     identical(@slips.row(key), earlier.slips.row(key))
       or (earlier.slips.row(key) is none and @has_seat(key))
   }

@@ -8,6 +8,7 @@ fn faust() -> Production {
 fn starting_state() -> State {
   var start = State {}
   start.productions.insert("faust", faust())
+  start.productions.insert("golem", Production { ..faust(), title: "The Golem" })
   start.shows.insert("monday", monday())
   start.slips.insert(("monday", 1, 1), slip("CODE-A1"))
   start.slips.insert(("monday", 2, 1), slip("CODE-B1"))
@@ -80,6 +81,29 @@ test "the seating doesn't change while there's a show" {
 test "a slip is for a seat at a show" {
   key: SlipKey = each(("monday", 1, 3), ("monday", 3, 1), ("tuesday", 1, 1))
   expect not is_allowed(:stage_manager, db => db.slips.put(key, slip("NEW")))
+}
+
+test "a show is of a production, which is never removed" {
+  expect not is_allowed(:stage_manager, db => db.productions.remove("golem"))
+  lost = Show { ..monday(), production_id: "nothing" }
+  expect not is_allowed(:stage_manager, db => db.shows.put(each("playing", "new"), lost))
+}
+
+test "a show that has slips stays, with its production" {
+  expect not is_allowed(:stage_manager, db => db.shows.remove("playing"))
+  expect not is_allowed(:stage_manager, db => db.shows.put("playing", Show {
+    ..monday(),
+    production_id: "golem",
+  }))
+
+  expect is_allowed(:stage_manager, db => {
+    db.shows.remove("playing")
+    db.slips.remove(("playing", 1, 1))
+  })
+}
+
+test "a lighting change is to a production" {
+  expect not is_allowed(:technician, db => db.lighting.put(("nothing", "new"), change_by("ann")))
 }
 
 test "a slip keeps its code until its show is canceled" {
