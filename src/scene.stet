@@ -24,6 +24,41 @@ pub fn Scene.set_cut(edit self, is_cut: Bool, now: Moment) {
   if is_cut != @is_cut() { @history.push(Switch { at: now, is_in: not is_cut }) }
 }
 
+pub fn ids_differ(scenes: [Scene]) -> Bool {
+  claim result == every i, one in scenes {
+    every j, other in scenes { i == j or one.id != other.id }
+  }
+
+  for index, scene in scenes {
+    if scenes[..index].any(other => other.id == scene.id) { return false }
+  }
+
+  true
+}
+
+// Whether the scene has the history that it had among `earlier`, and has only been switched `now`.
+pub fn Scene.goes_on_from(self, earlier: [Scene], now: Moment) -> Bool {
+  if earlier.all(was => was.id != @id) { return @history.all(switch => switch.at == now) }
+  earlier.any(was => {
+    was.id == @id
+      and was.history.size <= @history.size
+      and @history[..was.history.size] == was.history
+      and @history[was.history.size..].all(switch => switch.at == now)
+  })
+}
+
+// Such a change makes no difference to a show that has already begun.
+pub proof fn earlier_shows_keep_their_scenes(
+  scene: Scene,
+  earlier: [Scene],
+  now: Moment,
+  curtain_up: Moment,
+) {
+  require ids_differ(earlier) and scene.goes_on_from(earlier, now) and curtain_up < now
+  claim scene.is_played_at(curtain_up)
+    == earlier.any(was => was.id == scene.id and was.is_played_at(curtain_up))
+}
+
 test "a scene is played only between being put in and being cut" {
   start = Moment.epoch()
   var scene = Scene { id: 1, wording: Wording { title: "Fish", reminder: "" }, history: [] }

@@ -29,7 +29,8 @@ export mutation add(
 ) {
   var production = access.production(db, user, production_id, :manage)
   history: List<Switch> = [Switch { at: tx.now, is_in: true }]
-  production.scenes.push(Scene { id: production.scenes.size + 1, wording, history })
+  last_id = production.scenes.map(scene => scene.id).max() else 0
+  production.scenes.push(Scene { id: last_id + 1, wording, history })
   db.productions.put(production_id, production)
 }
 

@@ -8,6 +8,7 @@ import ../share/seating { RowNumber, Seat, Seating, SeatNumber }
 import ./codes
 import ./roles
 import ./roles { Action, Role }
+import ./scene
 import ./scene { Scene, Title }
 
 // A form shows the message that follows each `where`.
@@ -24,6 +25,8 @@ pub data Production {
   scenes: List<Scene> = [],
   is_archived: Bool = false,
 }
+
+pub fn Production.has_scene(self, id: Int) -> Bool { @scenes.any(scene => scene.id == id) }
 
 pub data Show { production_id: Text, starts: Moment, ends: Moment }
 
@@ -131,6 +134,15 @@ pub State is saved_state.Stored {
       tx.keeps_rule("only a stage manager sets up productions and shows", manager_sets_up)
     proved require kept_set_up
 
+    past_stays = productions.all_changes(before.productions, (_, was, is_now) => {
+      earlier = was else return true
+      later = is_now else return false
+      later.scenes.all(scene => scene.goes_on_from(earlier.scenes, tx.now))
+    })
+
+    kept_past = tx.keeps_rule("a scene is only put in or cut from now on", past_stays)
+    proved require kept_past
+
     code_stays = slips.all_changes(before.slips, (key, was, is_now) => {
       was is none or (is_now is none and not shows.has(key.0))
     })
@@ -193,6 +205,22 @@ pub State is saved_state.Stored {
     kept_productions = checks.keeps_rule("a production is never removed", is_kept)
     proved require kept_productions
 
+    scenes_stay = productions.all_changes(before.productions, (_, was, is_now) => {
+      earlier = was else return true
+      is_now is some(later) and earlier.scenes.all(scene => later.has_scene(scene.id))
+    })
+
+    kept_scenes = checks.keeps_rule("a scene is never removed", scenes_stay)
+    proved require kept_scenes
+
+    ids_differ = productions.all_changes(before.productions, (_, was, is_now) => {
+      (is_now is some(later) and scene.ids_differ(later.scenes))
+        or (was is some(earlier) and not scene.ids_differ(earlier.scenes))
+    })
+
+    kept_ids = checks.keeps_rule("no two scenes of a production have the same id", ids_differ)
+    proved require kept_ids
+
     has_production =
       shows.all_new_values(before.shows, show => show.production_id, id => productions.has(id))
     kept_production_ids = checks.keeps_rule("a show is of a production", has_production)
@@ -239,6 +267,10 @@ pub State is saved_state.Stored {
 
 // What the invariants add up to, said of every row and not just of those that a change touches.
 pub spec fn State.is_valid(self) -> Bool {
+  scenes_fit = every id: Text {
+    if @productions.row(id) is some(production) { scene.ids_differ(production.scenes) }
+  }
+
   shows_fit = every id: Text {
     if @shows.row(id) is some(show) { @productions.has(show.production_id) }
   }
@@ -255,7 +287,7 @@ pub spec fn State.is_valid(self) -> Bool {
     if @lighting.has(key) { @productions.has(key.0) }
   }
 
-  shows_fit and slips_fit and forms_fit and log_fits
+  scenes_fit and shows_fit and slips_fit and forms_fit and log_fits
 }
 
 pub proof fn new_state_is_valid() { claim State {}.is_valid() }

@@ -1,8 +1,20 @@
 // These tests break each rule in `State.rules` on purpose. The mutations never do, so nothing else
 // would notice if a rule were weakened or removed.
 
+import ./scene { Switch, Wording }
+
+// Scene 1 has been played all week, scene 2 was cut yesterday, and scene 3 is an hour old.
 fn faust() -> Production {
-  Production { title: "Faust", minutes: 80, seating: Seating { rows: [2, 3], has_aisle: false } }
+  scenes = [scene_switched(1, [-168h]), scene_switched(2, [-168h, -24h]), scene_switched(3, [-1h])]
+  seating = Seating { rows: [2, 3], has_aisle: false }
+  Production { title: "Faust", minutes: 80, seating, scenes }
+}
+
+// It's put in and cut by turns, at these times from the change that's being tested.
+fn scene_switched(id: Int, times: [Duration]) -> Scene {
+  history =
+    List.filled_by(times.size, i => Switch { at: Moment.epoch() + times[i], is_in: i % 2 == 0 })
+  Scene { id, wording: Wording { title: "A scene", reminder: "" }, history }
 }
 
 fn starting_state() -> State {
@@ -46,15 +58,19 @@ fn form(asked: List<Int>) -> Private<Form> { Private(crew, Form { asked, sightin
 
 fn slip(code: Str) -> Private<Text> { Private(crew, Text(code)) }
 
-// Returns whether the rules let Ann make this edit in that role. With no role, it's a visitor's.
 fn is_allowed(role: Role?, make_edit: fn(edit State)) -> Bool {
+  broken_rule(role, make_edit) is none
+}
+
+// The first rule that stops Ann from making this edit in that role. With no role, it's a visitor's.
+fn broken_rule(role: Role?, make_edit: fn(edit State)) -> Text? {
   before = starting_state()
   var after = copy before
   var tx =
     saved_state.fake_tx(if role is none { "" } else { "ann" }, Moment.epoch(), role?.rank() else 0)
   make_edit(edit after)
   saved_state.run_rules(before, after, edit tx)
-  tx.broken_rule is none
+  tx.broken_rule.map(error => "{error.text()}")
 }
 
 test "only a stage manager can set someone else's name" {
@@ -76,6 +92,46 @@ test "the seating doesn't change while there's a show" {
   rearranged = Production { ..faust(), seating: Seating { rows: [3, 2], has_aisle: false } }
   expect not is_allowed(:stage_manager, db => db.productions.put("faust", rearranged))
   expect not is_allowed(:stage_manager, db => db.productions.remove("faust"))
+}
+
+fn broken_by_scenes(make_edit: fn(edit List<Scene>)) -> Text? {
+  var production = faust()
+  make_edit(edit production.scenes)
+  broken_rule(:stage_manager, db => db.productions.put("faust", production))
+}
+
+test "scenes can be added, cut, brought back, reworded and reordered" {
+  expect broken_by_scenes(scenes => {
+    scenes.push(scene_switched(4, [0h]))
+    scenes[0].set_cut(true, Moment.epoch())
+    scenes[1].set_cut(false, Moment.epoch())
+    scenes[2].wording.title = "Umbrellas"
+    scenes.reverse()
+  }) is none
+}
+
+test "a scene is never removed, and its id means no other" {
+  expect broken_by_scenes(scenes => { _ = scenes.remove(each(0..3)) }) == "a scene is never removed"
+  shared_id = "no two scenes of a production have the same id"
+  expect broken_by_scenes(scenes => scenes.push(copy scenes[0])) == shared_id
+  doubled = Production { ..faust(), scenes: faust().scenes + faust().scenes }
+  expect broken_rule(:stage_manager, db => db.productions.put("new", doubled)) == shared_id
+}
+
+test "a scene is only put in or cut from now on" {
+  rewritten = each(
+    scene_switched(2, []),
+    scene_switched(2, [-168h]),
+    scene_switched(2, [-168h, -23h]),
+    scene_switched(2, [-168h, -24h, -1ms]),
+    scene_switched(2, [-168h, -24h, 1ms]),
+    Scene { ..faust().scenes[0], id: 2 },
+  )
+
+  rule = "a scene is only put in or cut from now on"
+  expect broken_by_scenes(scenes => { scenes[1] = rewritten }) == rule
+  expect broken_by_scenes(scenes => { scenes[1].history[1].is_in = true }) == rule
+  expect broken_by_scenes(scenes => scenes.push(scene_switched(4, [-1ms]))) == rule
 }
 
 test "a slip is for a seat at a show" {
