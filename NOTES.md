@@ -16,7 +16,7 @@ The brief doesn't settle these. Each says what the app does for now.
 5. A seat's rate counts only the forms that were returned from it. A seat that nobody has reported from has no rate, and never passes for one from which nobody was seen.
 6. Each form is judged under the lighting in force at its show, whenever the form was returned and whenever the change was logged.
 7. A show can't be moved or canceled once one of its forms is back, and a production's seating can't change while it has a show.
-8. A lighting change is logged in its author's name, and is never rewritten or removed. It can only be withdrawn.
+8. A lighting change is logged in its author's name, with the true time of logging, and is never rewritten or removed. It can only be withdrawn.
 9. A scene is never removed, and its id never comes to mean another. Putting it in or cutting it makes no difference to a show that has begun.
 10. People do only what this table allows.
 

@@ -73,6 +73,13 @@ export mutation move(
 ) {
   var production = access.production(db, user, production_id, :manage)
   if before_id == scene_id { return }
+  put_before(edit production, scene_id, before_id)
+  db.productions.put(production_id, production)
+}
+
+fn put_before(edit production: Production, scene_id: Int, before_id: Int?) {
+  claim if succeeds { production.has_scenes_of(old production) }
+
   scene = production.scenes.remove(position_of(production, scene_id))
   position = if before_id is some(id) {
     position_of(production, id)
@@ -81,5 +88,4 @@ export mutation move(
   }
 
   production.scenes.insert(position, scene)
-  db.productions.put(production_id, production)
 }

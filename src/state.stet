@@ -28,6 +28,16 @@ pub data Production {
 
 pub fn Production.has_scene(self, id: Int) -> Bool { @scenes.any(scene => scene.id == id) }
 
+pub fn Production.has_scenes_of(self, earlier: Production) -> Bool {
+  claim if result {
+    every id: Int {
+      if earlier.has_scene(id) { @has_scene(id) }
+    }
+  }
+
+  earlier.scenes.all(scene => @has_scene(scene.id))
+}
+
 pub data Show { production_id: Text, starts: Moment, ends: Moment }
 
 pub data ShowIndexes { production: store.Index<Text> }
@@ -182,6 +192,14 @@ pub State is saved_state.Stored {
       tx.keeps_rule("a technician or a stage manager logs a change in their own name", is_own_entry)
     proved require kept_authors
 
+    starts_fresh = lighting.all_changes(before.lighting, (_, was, is_now) => {
+      was is not none
+        or (is_now is some(entry) and entry.logged == tx.now and entry.withdrawn_by is none)
+    })
+
+    kept_fresh = tx.keeps_rule("a new change is logged now, and isn't withdrawn", starts_fresh)
+    proved require kept_fresh
+
     is_only_withdrawn = lighting.all_changes(before.lighting, (_, was, is_now) => {
       entry = was else return true
       entry.withdrawn_by is none
@@ -207,7 +225,7 @@ pub State is saved_state.Stored {
 
     scenes_stay = productions.all_changes(before.productions, (_, was, is_now) => {
       earlier = was else return true
-      is_now is some(later) and earlier.scenes.all(scene => later.has_scene(scene.id))
+      is_now is some(later) and later.has_scenes_of(earlier)
     })
 
     kept_scenes = checks.keeps_rule("a scene is never removed", scenes_stay)
@@ -254,11 +272,12 @@ pub State is saved_state.Stored {
     kept_form_slips = checks.keeps_rule("a form has a slip", has_slip)
     proved require kept_form_slips
 
-    is_in_a_log = lighting.all_changes(
-      before.lighting,
-      (key, was, _) => was is not none or productions.has(key.0),
-    )
-    kept_logs = checks.keeps_rule("a lighting change is to a production", is_in_a_log)
+    is_to_scenes = lighting.all_changes(before.lighting, (key, was, is_now) => {
+      entry = is_now else return true
+      was?.scope == entry.scope or after.has_scope(key.0, entry.scope)
+    })
+
+    kept_logs = checks.keeps_rule("a lighting change is to scenes of its production", is_to_scenes)
     proved require kept_logs
 
     proved require if before.is_valid() and checks.have_passed() { after.is_valid() }
@@ -284,7 +303,7 @@ pub spec fn State.is_valid(self) -> Bool {
   }
 
   log_fits = every key: (Text, Text) {
-    if @lighting.has(key) { @productions.has(key.0) }
+    if @lighting.row(key) is some(entry) { @has_scope(key.0, entry.scope) }
   }
 
   scenes_fit and shows_fit and slips_fit and forms_fit and log_fits
@@ -303,6 +322,14 @@ pub fn State.has_seat(self, key: SlipKey) -> Bool {
   @shows.get(key.0) is some(show)
     and @productions.get(show.production_id) is some(production)
     and production.seating.has(seat_of(key))
+}
+
+pub fn State.has_scope(self, production_id: Str, scope: Scope) -> Bool {
+  production = @productions.get(production_id) else return false
+  match scope {
+    :every_scene => true
+    :only(scene_ids) => not scene_ids.is_empty() and scene_ids.all(id => production.has_scene(id))
+  }
 }
 
 pub fn State.may_have_form(self, key: SlipKey, now: Moment) -> Bool {

@@ -158,7 +158,24 @@ test "a show that has slips stays, with its production" {
   })
 }
 
-test "a lighting change is to a production" {
+fn broken_by_entry(entry: LightingChange) -> Text? {
+  broken_rule(:stage_manager, db => db.lighting.put(("faust", "new"), entry))
+}
+
+test "a new change is logged now, and isn't withdrawn" {
+  entry = change_by("ann")
+  expect broken_by_entry(LightingChange { ..entry, effective: entry.logged + each(-24h, 24h) })
+    is none
+
+  rule = "a new change is logged now, and isn't withdrawn"
+  expect broken_by_entry(LightingChange { ..entry, logged: entry.logged + each(-1ms, 1ms) }) == rule
+  expect broken_by_entry(LightingChange { ..entry, withdrawn_by: each("ann", "bo") }) == rule
+}
+
+test "a lighting change is to scenes of its production" {
+  expect broken_by_entry(LightingChange { ..change_by("ann"), scope: :only([1, 2]) }) is none
+  stray = LightingChange { ..change_by("ann"), scope: each(:only([]), :only([1, 4])) }
+  expect broken_by_entry(stray) == "a lighting change is to scenes of its production"
   expect not is_allowed(:technician, db => db.lighting.put(("nothing", "new"), change_by("ann")))
 }
 
