@@ -10,7 +10,7 @@ The brief doesn't settle these. Each says what the app does for now.
 
 ## Rules that must always hold
 1. Each slip's code belongs to one seat at one show, and never moves to another.
-2. A code can be used once. A form that has been returned is never changed or removed.
+2. A code can be used once. It opens its own seat's form, which asks about the scenes of its show and can tick only those. A form that has been returned is never changed or removed.
 3. Nobody returns a form before their show has ended.
 4. Visitors never see others' sightings. A used code only says that it's used, even to its holder.
 5. A seat's rate counts only the forms that were returned from it. A seat that nobody has reported from has no rate, and never passes for one from which nobody was seen.

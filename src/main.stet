@@ -17,8 +17,9 @@ import ./people
 import ./routes
 import ./state { database }
 
-// Only these can look inside a private row, and each first checks who is asking.
-claim never uses private_rows.read_as except [access.slip_codes, access.forms]
+// Only these can look inside a private row. The first two check who is asking, and the rules only
+// say whether a change may be saved.
+claim never uses private_rows.read_as except [access.slip_codes, access.forms, state.State.rules]
 
 fn main() {
   system.private_file_modes()  // so that this machine's other users can't read what it saves

@@ -59,10 +59,15 @@ fn add_forms(edit db: State, forms: [(SlipKey, Form)], now: Moment) {
   for (key, form) in forms {
     invariant every other: SlipKey {
       identical(db.forms.row(other), (old db).forms.row(other))
-        or ((old db).forms.row(other) is none and db.may_have_form(other, now))
+        or ((old db).forms.row(other) is none
+          and db.may_have_form(other, now)
+          and db.forms.row(other) is some(saved)
+          and db.fits_its_show(other, state.opened(saved)))
     }
 
-    if db.may_have_form(key, now) { db.forms.insert(key, Private(state.crew, form)) }
+    if not db.may_have_form(key, now) { continue }
+    if not db.fits_its_show(key, form) { panic("the sample's scenes are played at every show") }
+    db.forms.insert(key, Private(state.crew, form))
   }
 }
 

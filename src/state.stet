@@ -168,6 +168,16 @@ pub State is saved_state.Stored {
     kept_timing = tx.keeps_rule("a form needs a slip, for a show that has ended", is_after_show)
     proved require kept_timing
 
+    asks_about_show = forms.all_changes(before.forms, (key, _, is_now) => {
+      is_now is some(form) and after.fits_its_show(key, opened(form))
+    })
+
+    kept_questions = tx.keeps_rule(
+      "a form asks about the scenes of its show, and ticks only those, once each",
+      asks_about_show,
+    )
+    proved require kept_questions
+
     show_stays = shows.all_changes(
       before.shows,
       (id, was, _) => was is none or before.forms.count_under(id) == 0,
@@ -330,6 +340,20 @@ pub fn State.has_scope(self, production_id: Str, scope: Scope) -> Bool {
     :every_scene => true
     :only(scene_ids) => not scene_ids.is_empty() and scene_ids.all(id => production.has_scene(id))
   }
+}
+
+pub fn State.fits_its_show(self, key: SlipKey, form: Form) -> Bool {
+  show = @shows.get(key.0) else return false
+  scenes = (@productions.get(show.production_id) else return false).scenes
+  form.asked.all(id => scenes.any(scene => scene.id == id and scene.is_played_at(show.starts)))
+    and scenes.all(scene => form.asked.has(scene.id) or not scene.is_played_at(show.starts))
+    and form.sightings.all(tick => form.asked.has(tick.scene_id))
+    and Set.of(form.sightings.map(tick => tick.scene_id)).size == form.sightings.size
+}
+
+// Only the rules can run this, since main.stet lists who may look inside a private row.
+pub fn opened(form: Private<Form>) -> Form {
+  form.read(private_rows.read_as(crew)) else panic("the crew own every private row")
 }
 
 pub fn State.may_have_form(self, key: SlipKey, now: Moment) -> Bool {

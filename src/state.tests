@@ -54,7 +54,9 @@ fn show_at(starts: Moment) -> Show { Show { production_id: "faust", starts, ends
 // This ended before the change that's being tested.
 fn monday() -> Show { show_at(Moment.epoch() - 2h) }
 
-fn form(asked: List<Int>) -> Private<Form> { Private(crew, Form { asked, sightings: [] }) }
+fn form(asked: List<Int>, ticked: [Int] = []) -> Private<Form> {
+  Private(crew, Form { asked, sightings: ticked.map(scene_id => Sighting { scene_id, note: "" }) })
+}
 
 fn slip(code: Str) -> Private<Text> { Private(crew, Text(code)) }
 
@@ -191,7 +193,7 @@ test "no two slips have the same code" {
 
 test "a returned form is never changed or removed" {
   role: Role? = each(none, :stage_manager)
-  expect not is_allowed(role, db => db.forms.put(("monday", 2, 1), form([2])))
+  expect not is_allowed(role, db => db.forms.put(("monday", 2, 1), form([1], ticked: [1])))
   expect not is_allowed(role, db => db.forms.remove(("monday", 2, 1)))
 }
 
@@ -199,6 +201,20 @@ test "a form needs a slip, for a show that has ended" {
   expect is_allowed(none, db => db.forms.put(("monday", 1, 1), form([1])))
   expect not is_allowed(none, db => db.forms.put(("monday", 1, 2), form([1])))
   expect not is_allowed(none, db => db.forms.put(("playing", 1, 1), form([1])))
+}
+
+fn broken_by_form(returned: Private<Form>) -> Text? {
+  broken_rule(none, db => db.forms.put(("monday", 1, 1), returned))
+}
+
+test "a form asks about the scenes of its show, and ticks only those, once each" {
+  expect broken_by_form(form([1], ticked: [1])) is none
+
+  rule = "a form asks about the scenes of its show, and ticks only those, once each"
+  expect broken_by_form(form([])) == rule
+  expect broken_by_form(form([1, each(2, 3, 4)])) == rule
+  expect broken_by_form(form([1], ticked: [each(2, 3, 4)])) == rule
+  expect broken_by_form(form([1], ticked: [1, 1])) == rule
 }
 
 test "a show isn't moved or canceled once a form is back" {
