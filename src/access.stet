@@ -88,6 +88,8 @@ pub data HeldSlip { key: SlipKey, show: Show, production: Production }
 
 // This is all that a visitor can get at, and only for a code that they hold.
 pub fn slip_with_code(db: State, typed: Str) -> HeldSlip {
+  claim every key: SlipKey { db.has_code(key, typed) == (succeeds and key == result.key) }
+
   code = codes.parse(typed)
     else fail calls.invalid("A code has ten letters and digits. Check your slip.", field: "code")
   (key, _) = db.slips.find(it => it.code, codes.fingerprint(code))

@@ -17,6 +17,17 @@ export query open(_user: User?, db: State, now: Now, code: Text) -> Questionnair
   // Neither of the audience's calls can look inside a saved form, or read another slip's code.
   claim never uses private_rows.read_as
 
+  // A code opens its own seat's form whenever it can be used, and nothing else opens one.
+  claim if succeeds {
+    any key: SlipKey { db.has_code(key, code) }
+  }
+
+  claim every key: SlipKey {
+    if db.has_code(key, code) {
+      succeeds == is_usable(db, key, now) and if succeeds { is_form_of(db, key, result) }
+    }
+  }
+
   slip = access.slip_with_code(db, code)
   check_usable(db, slip.key, slip.show, now)
   Questionnaire {
@@ -37,6 +48,26 @@ export mutation send(
   sightings: List<Sighting>,
 ) by anyone {
   claim never uses private_rows.read_as
+
+  // A form is taken exactly when its code can be used and its ticks make sense.
+  claim if succeeds {
+    any key: SlipKey { (old db).has_code(key, code) }
+  }
+
+  claim every key: SlipKey {
+    if (old db).has_code(key, code) {
+      succeeds == (is_usable(old db, key, old tx.now) and are_fair_ticks(old db, key, sightings))
+    }
+  }
+
+  // What's ticked and written is saved for that code's seat, and no other seat gets a form.
+  claim every key: SlipKey {
+    if succeeds and (old db).has_code(key, code) {
+      db.forms.differs_only_at(old db.forms, key)
+        and db.forms.row(key) is some(form)
+        and state.opened(form).sightings == sightings
+    }
+  }
 
   slip = access.slip_with_code(db, code)
   check_usable(db, slip.key, slip.show, tx.now)
@@ -68,4 +99,30 @@ fn check_usable(db: State, key: SlipKey, show: Show, now: Moment) {
 
 fn scenes_played(production: Production, show: Show) -> List<Scene> {
   production.scenes.filter(scene => scene.is_played_at(show.starts))
+}
+
+// ## What the claims mean
+
+spec fn is_usable(db: State, key: SlipKey, now: Moment) -> Bool {
+  db.forms.row(key) is none and db.shows.row(key.0) is some(show) and show.ends <= now
+}
+
+spec fn is_form_of(db: State, key: SlipKey, form: Questionnaire) -> Bool {
+  show = db.shows.row(key.0) else return false
+  production = db.productions.row(show.production_id) else return false
+  (form.seat.row, form.seat.number) == (key.1, key.2)
+    and (form.title, form.starts) == (production.title, show.starts)
+    and form.questions
+      == production.scenes
+        .filter(scene => scene.is_played_at(show.starts))
+        .map(scene => Question { scene_id: scene.id, wording: scene.wording })
+}
+
+spec fn are_fair_ticks(db: State, key: SlipKey, ticks: [Sighting]) -> Bool {
+  show = db.shows.row(key.0) else return false
+  production = db.productions.row(show.production_id) else return false
+  every i, tick in ticks {
+    production.scenes.any(scene => scene.id == tick.scene_id and scene.is_played_at(show.starts))
+      and every j in 0..i { ticks[j].scene_id != tick.scene_id }
+  }
 }

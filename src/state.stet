@@ -360,6 +360,14 @@ pub fn State.may_have_form(self, key: SlipKey, now: Moment) -> Bool {
   @slips.has(key) and @shows.get(key.0) is some(show) and show.ends <= now
 }
 
+// Whether that slip's code is the one that was typed. Codes are compared by their fingerprints.
+pub spec fn State.has_code(self, key: SlipKey, typed: Str) -> Bool {
+  codes.parse(typed) is some(code)
+    and @slips.row(key) is some(slip)
+    and slip.read(private_rows.read_as(slip.owner)) is some(saved)
+    and codes.fingerprint(saved) == codes.fingerprint(code)
+}
+
 // For the proofs of loops that add shows. Every earlier row stays, and each new slip has a seat.
 pub spec fn State.only_adds_shows_to(self, earlier: State) -> Bool {
   shows_stay = every id: Text {
