@@ -1,4 +1,5 @@
 import ./scene { Switch, Wording }
+import ./season { busy_season, Season, seats, today }
 import ./state { Scope, Sighting }
 
 fn hour(number: Int) -> Moment { Moment.epoch() + 1h * number }
@@ -90,4 +91,50 @@ test "each form is counted once, under its show's lighting" (
 
   found = record.periods.map(period => record.tallies(period).get(seat) else Tally {})
   expect found.map(tally => (Int(tally.spotted), Int(tally.returned))) == expected
+}
+
+// An hour stands for each of the season's days, and a change's id is its place in the season.
+fn record_of(season: Season) -> Record {
+  var scene = fish(), shows = List<PlayedShow>()
+  for day in season.switches.sorted() { scene.set_cut(not scene.is_cut(), hour(day)) }
+  for show in season.shows.filter(it => it.day <= today).sorted_by(it => it.day) {
+    var forms = List<(Seat, Form)>()
+    for place, answer in show.answers {
+      sightings = season.ticks(show.day, answer else continue)
+      forms.push((seats[place], Form { asked: season.asked_on(show.day), sightings }))
+    }
+
+    shows.push(PlayedShow { starts: hour(show.day), forms })
+  }
+
+  log = List.filled_by(season.changes.size, index => {
+    change = season.changes[index]
+    logged("{index}", change.day, scope: change.scope(), is_withdrawn: change.is_withdrawn)
+  })
+
+  Record(scene, shows, log.sorted_by(((_, change)) => change.effective), hour(today))
+}
+
+test "a record agrees with the model, with several seats, cuts and every kind of change" (
+  season: Season,
+) {
+  compare_with_model(season)
+}
+
+test "a busy season's record agrees with the model" { compare_with_model(busy_season()) }
+
+fn compare_with_model(season: Season) {
+  (record, expected) = (record_of(season), season.expected())
+  expect record.periods.size == expected.size
+  for position, period in record.periods {
+    tallies = record.tallies(period)
+    expect seats.map(seat => tallies.get(seat) else Tally {}) == expected[position].tallies
+    expect period.shows == expected[position].days.map(hour)
+    expect record.notes_in(period).map(note => note.text) == expected[position].notes
+    expect record.position_of(period.id) == position
+  }
+
+  for index, change in season.changes {
+    expect record.position_of("{index}") == season.position_after(change)
+  }
 }

@@ -8,6 +8,7 @@ import ./productions { add_production }
 import ./questionnaire { report }
 import ./scene { Wording }
 import ./scenes { add_faust, clock, fish, moon }
+import ./season { busy_season, Expected, Season, seats, today }
 import ./shows { add_show, at, code_of }
 import ./state { Sighting }
 
@@ -106,6 +107,130 @@ test "technicians see the sightings, and front of house and visitors don't" {
     expect totals(technician(), faust, moon) == ["1 of 10"]
     expect totals(usher(), faust, moon) fails e and e.kind is :forbidden
     expect totals(anonymous(), faust, moon) fails e and e.kind is :signed_out
+  })
+}
+
+// ## Against the model
+
+// Plays the season in a new production, through the real calls. Returns that production's id, and
+// those of the season's changes. `decoy` is played on the same nights in another.
+fn play_season(boss: TestClient, season: Season, decoy: Season) -> (Text, List<Text>) {
+  plays = [season, decoy].map(it => {
+    id = add_faust(boss)
+    (it, id, it.shows.map(show => add_show(boss, id, show.day)))
+  })
+
+  for day in 1..=today {
+    for (it, id, _) in plays {
+      boss.send(Server.scenes.set_cut(id, fish, not it.asked_on(day).has(fish)))
+    }
+
+    wait(24h)
+  }
+
+  logs = plays.map(((it, id, show_ids)) => {
+    return_forms(boss, it, show_ids)
+    log_changes(boss, it, id)
+  })
+
+  (plays[0].1, logs[0])
+}
+
+fn return_forms(boss: TestClient, season: Season, show_ids: [Text]) {
+  for index, show in season.shows {
+    if show.day > today { continue }
+    for place, answer in show.answers {
+      ticks = season.ticks(show.day, answer else continue)
+      code = code_of(boss, show_ids[index], seats[place].label())
+      anonymous().send(Server.questionnaire.send(code, ticks))
+    }
+  }
+}
+
+fn log_changes(boss: TestClient, season: Season, production_id: Str) -> List<Text> {
+  var ids = List<Text>()
+  for index, change in season.changes {
+    id = log_change(
+      boss,
+      production_id,
+      "Change {index}",
+      change.day,
+      clock: at(20),
+      scope: change.scope(),
+    )
+    if change.is_withdrawn { boss.send(Server.lighting.withdraw(production_id, id)) }
+    ids.push(id)
+  }
+
+  ids
+}
+
+// The server refuses a show that overlaps another.
+fn one_show_a_night(season: Season) -> Season {
+  Season { ..season, shows: Map.of(season.shows, show => (show.day, show)).values() }
+}
+
+// Nobody reports from B2 and B3, which are listed all the same.
+fn expected_seats(expected: [Expected], position: Int) -> List<(Text, Tally, Tally)> {
+  List.filled_by(
+    5,
+    place => (
+      ["A1", "A2", "B1", "B2", "B3"][place],
+      expected[position].tallies.get(place) else Tally {},
+      expected.get(position - 1)?.tallies.get(place) else Tally {},
+    ),
+  )
+}
+
+fn listed_seats(results: [SeatResult]) -> List<(Text, Tally, Tally)> {
+  results.map(it => (it.seat.label(), it.tally, it.before))
+}
+
+test "the server's reports agree with the model, whichever change is chosen" (
+  season: Season,
+  decoy: Season,
+) {
+  set_time_limit(5m)
+  compare_with_model(season, decoy)
+}
+
+test "a busy season's reports agree with the model" {
+  compare_with_model(busy_season(), busy_season())
+}
+
+fn compare_with_model(drawn: Season, decoy: Season) {
+  play(() => {
+    (boss, season) = (manager(), one_show_a_night(drawn))
+    (faust, change_ids) = play_season(boss, season, one_show_a_night(decoy))
+    expected = season.expected()
+    var choices: List<(Text, Int)> = [("", expected.size - 1)]
+    for index, id in change_ids {
+      choices.push((id, season.position_after(season.changes[index])))
+    }
+
+    for (id, position) in choices {
+      shown = boss.send(Server.sightings.of_scene(faust, fish, id))
+      expect shown.position == position
+      expect listed_seats(shown.seats) == expected_seats(expected, position)
+      expect shown.notes.map(note => note.text) == expected[position].notes
+      expect shown.lightings.map(
+        it => (it.period.shows.size, Int(it.total.spotted), Int(it.total.returned))
+      )
+        == expected.map(
+          it => (
+            it.days.size,
+            it.tallies.sum(seat => seat.spotted),
+            it.tallies.sum(seat => seat.returned),
+          )
+        )
+    }
+
+    card = boss.send(Server.sightings.overview(faust)).scenes.first_where(it => it.scene.id == fish)
+    if season.asked_on(today).has(fish) or expected.any(it => not it.days.is_empty()) {
+      expect card.map(it => listed_seats(it.seats)) == expected_seats(expected, expected.size - 1)
+    } else {
+      expect card is none
+    }
   })
 }
 
