@@ -23,11 +23,19 @@ pub fn Seating.has(self, seat: Seat) -> Bool {
 }
 
 pub fn Seating.seats(self) -> List<Seat> {
-  claim every seat in result { @has(seat) }
+  claim every seat: Seat { result.has(seat) == @has(seat) }
 
   var seats = List<Seat>()
   for index, size in @rows {
-    for number in 1..=size { seats.push(Seat { row: index + 1, number }) }
+    invariant every seat: Seat { seats.has(seat) == (@has(seat) and seat.row <= index) }
+
+    for before in 0..size {
+      invariant every seat: Seat {
+        seats.has(seat) == (@has(seat) and (seat.row, seat.number) <= (index + 1, before))
+      }
+
+      seats.push(Seat { row: index + 1, number: before + 1 })
+    }
   }
 
   seats

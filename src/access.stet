@@ -38,8 +38,27 @@ pub fn production(db: State, user: User, id: Str, action: Action) -> Production 
 
 // A production's shows, earliest first.
 pub fn shows(db: State, user: User, production_id: Str) -> List<(Text, Show)> {
+  claim if succeeds {
+    is_permutation(
+      result,
+      db.shows.entries().filter(((_, it)) => it.production_id == production_id),
+    )
+  }
+
+  claim if succeeds {
+    every j in 0..result.size {
+      every i in 0..j { result[i].1.starts <= result[j].1.starts }
+    }
+  }
+
   _ = production(db, user, production_id, :see_shows)
   all = db.shows.all_with_key(it => it.production, production_id).to_list()
+  spec its_rows = db.shows.entries().filter(((_, it)) => it.production_id == production_id)
+  prove every row in all { its_rows.has(row) }
+  prove every row in its_rows { all.has(row) }
+  prove all.strictly_sorted((a, b) => a.0 < b.0)
+  prove its_rows.strictly_sorted((a, b) => a.0 < b.0)
+  proof same_members_sorted(all, its_rows, (a, b) => a.0 < b.0)
   all.sorted_by(((_, saved)) => saved.starts)
 }
 
@@ -58,16 +77,49 @@ pub fn slip_codes(db: State, user: User, show_id: Str) -> List<(Seat, Text)> {
 
 pub fn forms(db: State, user: User, show_id: Str) -> List<(Seat, Form)> {
   claim if succeeds { roles.with_rank(user.role) is :technician | :stage_manager }
+  claim if succeeds { are_forms_of(db, show_id, result) }
 
   permit(user, :see_sightings)
-  db.forms.all().under(show_id).map(row => (seat_of(row.key()), unwrapped(row.value())))
+  db.forms.all().under(show_id).to_list().map(((key, form)) => (seat_of(key), unwrapped(form)))
+}
+
+// `forms` has each form that came back from the show, once, beside its own seat.
+pub spec fn are_forms_of(db: State, show_id: Str, forms: [(Seat, Form)]) -> Bool {
+  are_saved = every (seat, form) in forms {
+    db.forms.row((show_id, seat.row, seat.number)) is some(saved) and state.opened(saved) == form
+  }
+
+  are_all = every seat: Seat {
+    if db.forms.row((show_id, seat.row, seat.number)) is not none {
+      any it in forms { it.0 == seat }
+    }
+  }
+
+  are_once = every j in 0..forms.size {
+    every i in 0..j { forms[i].0 != forms[j].0 }
+  }
+
+  are_saved and are_all and are_once
 }
 
 // A production's changes, in the order that they take effect. It includes those that are withdrawn.
 pub fn lighting_log(db: State, user: User, production_id: Str) -> List<(Text, LightingChange)> {
+  claim if succeeds { is_log_of(db, production_id, result) }
+
   permit(user, :see_sightings)
-  all = db.lighting.all().under(production_id).map(row => (row.key().1, row.value()))
+  all = db.lighting.all().under(production_id).to_list().map(((key, change)) => (key.1, change))
   all.sorted_by(((_, change)) => change.effective)
+}
+
+pub spec fn is_log_of(db: State, production_id: Str, log: [(Text, LightingChange)]) -> Bool {
+  are_saved = every (id, change) in log { db.lighting.row((production_id, id)) == change }
+  are_all = every id: Text {
+    if db.lighting.row((production_id, id)) is not none {
+      any it in log { it.0 == id }
+    }
+  }
+
+  are_saved and are_all
 }
 
 pub fn may_withdraw(user: User, change: LightingChange) -> Bool {

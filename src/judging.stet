@@ -11,7 +11,7 @@ pub fn Span.has(self, moment: Moment) -> Bool {
 }
 
 // The same changes had taken effect at both times.
-spec fn is_same_lighting(changes: [Moment], one: Moment, other: Moment) -> Bool {
+pub spec fn is_same_lighting(changes: [Moment], one: Moment, other: Moment) -> Bool {
   every change in changes { (change <= one) == (change <= other) }
 }
 

@@ -1,9 +1,13 @@
 // What has happened in one scene: its shows, its lighting and what the audience reported.
+part record_proof
+
 import ../share/seating { Seat }
 import ../share/tally { Tally }
-import ./judging { Report, span_at, tally_seats }
+import ./access
+import ./judging { is_same_lighting, Report, span_at, tally_seats }
+import ./reckoning { relights, Subject, Wanted }
 import ./scene { Scene }
-import ./state { Form, LightingChange }
+import ./state { Form, LightingChange, Show, State }
 
 // A show that has begun, with the forms that have come back from it.
 pub data PlayedShow { starts: Moment, forms: List<(Seat, Form)> }
@@ -32,6 +36,9 @@ pub fn Record.new(
   log: [(Text, LightingChange)],
   now: Moment,
 ) -> Record {
+  proved require is_in_order(shows.map(show => show.starts) + [now])
+  claim result.is_of(scene, shows, log, now)
+
   changes = changes_to(scene.id, log)
   curtains = shows.map(show => show.starts).filter(starts => scene.is_played_at(starts))
   var record = Record {
@@ -41,44 +48,57 @@ pub fn Record.new(
     notes: [],
   }
 
-  for show in shows {
-    for (seat, form) in show.forms { record.add_form(scene.id, show.starts, seat, form) }
-  }
+  for show in shows { record.add_forms(scene.id, show) }
 
   record
 }
 
-fn Record.add_form(edit self, scene_id: Int, curtain_up: Moment, seat: Seat, form: Form) {
-  if not form.asked.has(scene_id) { return }
-  sighting = form.sightings.first_where(it => it.scene_id == scene_id)
-  @reports.push(Report { seat, curtain_up, is_spotted: sighting is not none })
-  if sighting?.note is some(text) and not text.is_blank() {
-    @notes.push(Note { seat, curtain_up, text })
+fn Record.add_forms(edit self, scene_id: Int, show: PlayedShow) {
+  claim @reports == old @reports + reports_from(show, scene_id)
+  claim identical(@periods, old @periods) and identical(@change_times, old @change_times)
+
+  for (seat, form) in show.forms {
+    if not form.asked.has(scene_id) { continue }
+    sighting = form.sightings.first_where(it => it.scene_id == scene_id)
+    @reports.push(Report { seat, curtain_up: show.starts, is_spotted: sighting is not none })
+    if sighting?.note is some(text) and not text.is_blank() {
+      @notes.push(Note { seat, curtain_up: show.starts, text })
+    }
   }
 }
 
 fn changes_to(scene_id: Int, log: [(Text, LightingChange)]) -> List<Change> {
+  claim result == changes_in(log, scene_id)
+
   log
     .filter(((_, change)) => change.withdrawn_by is none and change.scope.has(scene_id))
     .map(((id, change)) => Change { id, summary: change.summary, effective: change.effective })
 }
 
 fn periods_of(changes: [Change], curtains: [Moment], now: Moment) -> List<Period> {
-  times = changes.map(change => change.effective)
-  var periods = List<Period>(), changes_done = 0
-  for moment in curtains + [now] {
-    in_force = changes.count(change => change.effective <= moment)
-    if not periods.is_empty() and in_force == changes_done { continue }
+  proved require is_in_order(curtains + [now])
+  claim are_periods(result, changes, curtains + [now])
 
-    (span, new_changes) = (span_at(times, moment), changes[changes_done..in_force])
+  times = changes.map(change => change.effective)
+  moments = curtains + [now]
+  var periods = List<Period>()
+  for done, moment in moments {
+    invariant are_periods(periods, changes, moments[..done])
+
+    since = periods.last()?.moment
+    new_changes = changes.filter(
+      change => change.effective <= moment
+        and (since is not some(earlier) or earlier < change.effective)
+    )
+    if since is not none and new_changes.is_empty() { continue }
+
+    span = span_at(times, moment)
     periods.push(Period {
       id: new_changes.first()?.id else "original",
       moment,
       changes: new_changes,
       shows: curtains.filter(curtain => span.has(curtain)),
     })
-
-    changes_done = in_force
   }
 
   periods
@@ -91,6 +111,10 @@ pub fn Record.position_of(self, id: Str) -> Int {
 }
 
 pub fn Record.tallies(self, period: Period) -> Map<Seat, Tally> {
+  claim every seat: Seat {
+    @is_tally(result.get(seat) else Tally {}, seat, period.moment)
+  }
+
   tally_seats(@reports, @change_times, period.moment)
 }
 

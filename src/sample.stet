@@ -62,6 +62,7 @@ fn add_forms(edit db: State, forms: [(SlipKey, Form)], now: Moment) {
         or ((old db).forms.row(other) is none
           and db.may_have_form(other, now)
           and db.forms.row(other) is some(saved)
+          and saved.owner == state.crew
           and db.fits_its_show(other, state.opened(saved)))
     }
 

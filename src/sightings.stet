@@ -3,7 +3,8 @@ import server/backend { Now, User }
 import ../share/seating { Seat, Seating }
 import ../share/tally { Tally, total }
 import ./access
-import ./record { Note, Period, PlayedShow, Record }
+import ./reckoning { Subject }
+import ./record { are_shows_of, Note, Period, PlayedShow, Record }
 import ./scenes { ListedScene }
 import ./state { State }
 
@@ -31,10 +32,20 @@ export query of_scene(
   scene_id: Int,
   lighting: Text,
 ) -> SceneReport {
+  claim if succeeds {
+    db.productions.row(production_id) is some(production)
+      and production.scenes.first_where(it => it.id == scene_id) is some(scene)
+      and is_report(Subject { db, production_id, scene, now }, production.seating, lighting, result)
+  }
+
   production = access.production(db, user, production_id, :see_sightings)
   scene = production.scenes[scenes.position_of(production, scene_id)]
   log = access.lighting_log(db, user, production_id)
-  record = Record(scene, played_shows(db, user, now, production_id), log, now)
+  shows = played_shows(db, user, now, production_id)
+  record = Record(scene, shows, log, now)
+  spec subject = Subject { db, production_id, scene, now }
+  proof record.agrees(subject, shows, log)
+  proof record.position_agrees(subject, shows, log, lighting)
   position = record.position_of(lighting)
   SceneReport {
     scene: scenes.listed(scene),
@@ -54,6 +65,14 @@ pub data Overview { seating: Seating, scenes: List<SceneSummary> }
 
 // Each scene under the lighting that's in force. One that's cut comes last, if it was ever played.
 export query overview(user: User, db: State, now: Now, production_id: Text) -> Overview {
+  claim if succeeds {
+    db.productions.row(production_id) is some(production) and every summary in result.scenes {
+      any scene in production.scenes {
+        is_summary(Subject { db, production_id, scene, now }, production.seating, summary)
+      }
+    }
+  }
+
   production = access.production(db, user, production_id, :see_sightings)
   shows = played_shows(db, user, now, production_id)
   log = access.lighting_log(db, user, production_id)
@@ -63,13 +82,26 @@ export query overview(user: User, db: State, now: Now, production_id: Text) -> O
     .map(scene => {
       record = Record(scene, shows, log, now)
       seats = seat_results(record, record.periods.size - 1, production.seating)
-      SceneSummary { scene: scenes.listed(scene), seats }
+      summary = SceneSummary { scene: scenes.listed(scene), seats }
+      spec subject = Subject { db, production_id, scene, now }
+      proof record.agrees(subject, shows, log)
+      prove are_results(
+        subject,
+        production.seating,
+        record.periods.map(period => period.moment),
+        record.periods.size - 1,
+        summary.seats,
+      )
+      prove is_summary(subject, production.seating, summary)
+      summary
     })
 
   Overview { seating: production.seating, scenes: summaries }
 }
 
 fn played_shows(db: State, user: User, now: Moment, production_id: Str) -> List<PlayedShow> {
+  claim if succeeds { are_shows_of(db, production_id, now, result) }
+
   access.shows(db, user, production_id)
     .filter(((_, show)) => show.starts <= now)
     .map(((id, show)) => PlayedShow { starts: show.starts, forms: access.forms(db, user, id) })
@@ -77,6 +109,16 @@ fn played_shows(db: State, user: User, now: Moment, production_id: Str) -> List<
 
 // This lists every seat, including those that nobody has reported from.
 fn seat_results(record: Record, position: Int, seating: Seating) -> List<SeatResult> {
+  claim result.map(it => it.seat) == seating.seats()
+  claim every it in result {
+    record.is_tally(it.tally, it.seat, record.periods[position].moment)
+      and if position > 0 {
+        record.is_tally(it.before, it.seat, record.periods[position - 1].moment)
+      } else {
+        it.before == Tally {}
+      }
+  }
+
   tallies = record.tallies(record.periods[position])
   earlier = if position > 0 { record.tallies(record.periods[position - 1]) } else { Map() }
   seating.seats().map(seat => SeatResult {
@@ -84,4 +126,41 @@ fn seat_results(record: Record, position: Int, seating: Seating) -> List<SeatRes
     tally: tallies.get(seat) else Tally {},
     before: earlier.get(seat) else Tally {},
   })
+}
+
+// ## What the claims mean
+
+spec fn is_report(subject: Subject, seating: Seating, lighting: Text, report: SceneReport) -> Bool {
+  moments = report.lightings.map(it => it.period.moment)
+  subject.are_lightings(moments)
+    and subject.leads_to(lighting, moments, report.position)
+    and are_results(subject, seating, moments, report.position, report.seats)
+}
+
+spec fn is_summary(subject: Subject, seating: Seating, summary: SceneSummary) -> Bool {
+  summary.scene.id == subject.scene.id and any periods: List<Period> {
+    moments = periods.map(period => period.moment)
+    subject.are_lightings(moments)
+      and are_results(subject, seating, moments, moments.size - 1, summary.seats)
+  }
+}
+
+// Each seat has its forms under the lighting at `position`, and under the one just before it.
+spec fn are_results(
+  subject: Subject,
+  seating: Seating,
+  moments: [Moment],
+  position: Int,
+  results: [SeatResult],
+) -> Bool {
+  0 <= position < moments.size
+    and results.map(it => it.seat) == seating.seats()
+    and every it in results {
+      subject.is_tally(it.tally, it.seat, moments[position])
+        and if position > 0 {
+          subject.is_tally(it.before, it.seat, moments[position - 1])
+        } else {
+          it.before == Tally {}
+        }
+    }
 }

@@ -169,7 +169,7 @@ pub State is saved_state.Stored {
     proved require kept_timing
 
     asks_about_show = forms.all_changes(before.forms, (key, _, is_now) => {
-      is_now is some(form) and after.fits_its_show(key, opened(form))
+      is_now is some(form) and form.owner == crew and after.fits_its_show(key, opened(form))
     })
 
     kept_questions = tx.keeps_rule(
@@ -353,7 +353,7 @@ pub fn State.fits_its_show(self, key: SlipKey, form: Form) -> Bool {
 
 // Only the rules can run this, since main.stet lists who may look inside a private row.
 pub fn opened(form: Private<Form>) -> Form {
-  form.read(private_rows.read_as(crew)) else panic("the crew own every private row")
+  form.read(private_rows.read_as(form.owner)) else panic("its owner can read it")
 }
 
 pub fn State.may_have_form(self, key: SlipKey, now: Moment) -> Bool {
