@@ -38,6 +38,7 @@ pub fn production(db: State, user: User, id: Str, action: Action) -> Production 
 
 // A production's shows, earliest first.
 pub fn shows(db: State, user: User, production_id: Str) -> List<(Text, Show)> {
+  claim succeeds == db.productions.has(production_id)
   claim if succeeds {
     is_permutation(
       result,
@@ -69,14 +70,14 @@ pub fn show(db: State, user: User, id: Str, action: Action) -> Show {
 
 pub fn slip_codes(db: State, user: User, show_id: Str) -> List<(Seat, Text)> {
   // A technician who had the codes could fill in forms about their own work.
-  claim if succeeds { roles.with_rank(user.role) is not :technician }
+  claim succeeds == (roles.with_rank(user.role) is not :technician)
 
   permit(user, :print_slips)
   db.slips.all().under(show_id).map(row => (seat_of(row.key()), unwrapped(row.value())))
 }
 
 pub fn forms(db: State, user: User, show_id: Str) -> List<(Seat, Form)> {
-  claim if succeeds { roles.with_rank(user.role) is :technician | :stage_manager }
+  claim succeeds == (roles.with_rank(user.role) is :technician | :stage_manager)
   claim if succeeds { are_forms_of(db, show_id, result) }
 
   permit(user, :see_sightings)
@@ -104,6 +105,7 @@ pub spec fn are_forms_of(db: State, show_id: Str, forms: [(Seat, Form)]) -> Bool
 
 // A production's changes, in the order that they take effect. It includes those that are withdrawn.
 pub fn lighting_log(db: State, user: User, production_id: Str) -> List<(Text, LightingChange)> {
+  claim succeeds == (roles.with_rank(user.role) is :technician | :stage_manager)
   claim if succeeds { is_log_of(db, production_id, result) }
 
   permit(user, :see_sightings)

@@ -38,3 +38,13 @@ claim every role: Role { role.may(:manage) == (role is :stage_manager) }
 claim every role: Role {
   role.may(:log_lighting) == (role is :technician | :stage_manager)
 }
+
+claim every role: Role {
+  role.may(:see_sightings) == (role is :technician | :stage_manager)
+}
+
+claim every role: Role {
+  role.may(:print_slips) == (role is :front_of_house | :stage_manager)
+}
+
+claim every role: Role { role.may(:see_shows) }

@@ -21,6 +21,15 @@ pub fn Scene.is_played_at(self, curtain_up: Moment) -> Bool {
 pub fn Scene.is_cut(self) -> Bool { @history.last()?.is_in != true }
 
 pub fn Scene.set_cut(edit self, is_cut: Bool, now: Moment) {
+  // The rules and the claims all ask `is_played_at`, so this ties it to what a stage manager did.
+  claim every curtain_up: Moment {
+    if curtain_up < now {
+      @is_played_at(curtain_up) == (old self).is_played_at(curtain_up)
+    } else if (old @history).all(switch => switch.at <= now) {
+      @is_played_at(curtain_up) == not is_cut
+    }
+  }
+
   if is_cut != @is_cut() { @history.push(Switch { at: now, is_in: not is_cut }) }
 }
 

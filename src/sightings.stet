@@ -5,6 +5,7 @@ import ../share/tally { Tally, total }
 import ./access
 import ./reckoning { Subject }
 import ./record { are_shows_of, Note, Period, PlayedShow, Record }
+import ./roles
 import ./scenes { ListedScene }
 import ./state { State }
 
@@ -32,6 +33,8 @@ export query of_scene(
   scene_id: Int,
   lighting: Text,
 ) -> SceneReport {
+  claim succeeds
+    == (may_see(user) and db.productions.row(production_id) is some(it) and it.has_scene(scene_id))
   claim if succeeds {
     db.productions.row(production_id) is some(production)
       and production.scenes.first_where(it => it.id == scene_id) is some(scene)
@@ -65,11 +68,19 @@ pub data Overview { seating: Seating, scenes: List<SceneSummary> }
 
 // Each scene under the lighting that's in force. One that's cut comes last, if it was ever played.
 export query overview(user: User, db: State, now: Now, production_id: Text) -> Overview {
+  claim succeeds == (may_see(user) and db.productions.has(production_id))
   claim if succeeds {
     db.productions.row(production_id) is some(production) and every summary in result.scenes {
       any scene in production.scenes {
         is_summary(Subject { db, production_id, scene, now }, production.seating, summary)
       }
+    }
+  }
+
+  // No scene that's in the running order is left out.
+  claim if succeeds {
+    db.productions.row(production_id) is some(production) and every scene in production.scenes {
+      scene.is_cut() or any summary in result.scenes { summary.scene.id == scene.id }
     }
   }
 
@@ -100,6 +111,7 @@ export query overview(user: User, db: State, now: Now, production_id: Text) -> O
 }
 
 fn played_shows(db: State, user: User, now: Moment, production_id: Str) -> List<PlayedShow> {
+  claim if may_see(user) and db.productions.has(production_id) { succeeds }
   claim if succeeds { are_shows_of(db, production_id, now, result) }
 
   access.shows(db, user, production_id)
@@ -129,6 +141,8 @@ fn seat_results(record: Record, position: Int, seating: Seating) -> List<SeatRes
 }
 
 // ## What the claims mean
+
+spec fn may_see(user: User) -> Bool { roles.with_rank(user.role) is :technician | :stage_manager }
 
 spec fn is_report(subject: Subject, seating: Seating, lighting: Text, report: SceneReport) -> Bool {
   moments = report.lightings.map(it => it.period.moment)
