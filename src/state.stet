@@ -146,7 +146,7 @@ pub State is saved_state.Stored {
 
     past_stays = productions.all_changes(before.productions, (_, was, is_now) => {
       earlier = was else return true
-      later = is_now else return false
+      later = is_now else return true
       later.scenes.all(scene => scene.goes_on_from(earlier.scenes, tx.now))
     })
 
@@ -187,8 +187,8 @@ pub State is saved_state.Stored {
 
     ends_on_time = shows.all_changes(before.shows, (_, _, is_now) => {
       show = is_now else return true
-      productions.get(show.production_id) is some(production)
-        and show.ends == show.starts + 1m * production.minutes
+      production = productions.get(show.production_id) else return true
+      show.ends == show.starts + 1m * production.minutes
     })
 
     kept_ends = tx.keeps_rule("a show is saved with its production's running time", ends_on_time)
@@ -235,14 +235,18 @@ pub State is saved_state.Stored {
 
     scenes_stay = productions.all_changes(before.productions, (_, was, is_now) => {
       earlier = was else return true
-      is_now is some(later) and later.has_scenes_of(earlier)
+      later = is_now else return true
+      later.has_scenes_of(earlier)
     })
 
     kept_scenes = checks.keeps_rule("a scene is never removed", scenes_stay)
     proved require kept_scenes
 
     ids_differ = productions.all_changes(before.productions, (_, was, is_now) => {
-      (is_now is some(later) and scene.ids_differ(later.scenes))
+      later = is_now else return true
+
+      // This rule's proof starts from any rows at all. `is_valid` rules out the second case.
+      scene.ids_differ(later.scenes)
         or (was is some(earlier) and not scene.ids_differ(earlier.scenes))
     })
 

@@ -142,9 +142,11 @@ test "a slip is for a seat at a show" {
 }
 
 test "a show is of a production, which is never removed" {
-  expect not is_allowed(:stage_manager, db => db.productions.remove("golem"))
+  expect broken_rule(:stage_manager, db => db.productions.remove("golem"))
+    == "a production is never removed"
   lost = Show { ..monday(), production_id: "nothing" }
-  expect not is_allowed(:stage_manager, db => db.shows.put(each("playing", "new"), lost))
+  expect broken_rule(:stage_manager, db => db.shows.put(each("playing", "new"), lost))
+    == "a show is of a production"
 }
 
 test "a show that has slips stays, with its production" {
@@ -212,6 +214,7 @@ test "a form asks about the scenes of its show, and ticks only those, once each"
 
   rule = "a form asks about the scenes of its show, and ticks only those, once each"
   expect broken_by_form(form([])) == rule
+  expect broken_by_form(Private("ann", Form { asked: [1], sightings: [] })) == rule
   expect broken_by_form(form([1, each(2, 3, 4)])) == rule
   expect broken_by_form(form([1], ticked: [each(2, 3, 4)])) == rule
   expect broken_by_form(form([1], ticked: [1, 1])) == rule
