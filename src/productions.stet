@@ -66,7 +66,15 @@ export mutation change_details(
   db.productions.put(id, Production { ..saved, title: details.title, minutes: details.minutes })
 
   // The running time says when a show's codes start to work, so shows that are to come follow it.
-  for (show_id, show) in access.shows(db, user, id) {
+  shows = access.shows(db, user, id)
+  for done, (show_id, show) in shows {
+    invariant every key: Text {
+      if db.shows.row(key) is some(saved_show) and saved_show.production_id == id {
+        db.follows(key, saved_show, details.minutes, tx.now)
+          or any i in done..shows.size { shows[i] == (key, saved_show) }
+      }
+    }
+
     if show.starts > tx.now and db.forms.count_under(show_id) == 0 {
       db.shows.put(show_id, Show { ..show, ends: show.starts + 1m * details.minutes })
     }

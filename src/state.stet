@@ -194,6 +194,14 @@ pub State is saved_state.Stored {
     kept_ends = tx.keeps_rule("a show is saved with its production's running time", ends_on_time)
     proved require kept_ends
 
+    shows_follow = productions.all_changes(before.productions, (id, was, is_now) => {
+      minutes = is_now?.minutes else return true
+      was is none or was?.minutes == minutes or after.shows_follow(id, minutes, tx.now)
+    })
+
+    kept_later_ends = tx.keeps_rule("a new running time reaches the shows to come", shows_follow)
+    proved require kept_later_ends
+
     is_own_entry = lighting.all_changes(before.lighting, (_, was, is_now) => {
       was is not none or (is_now?.author_id == tx.user_id and may(tx, :log_lighting))
     })
@@ -330,6 +338,19 @@ fn may(tx: saved_state.Tx, action: Action) -> Bool { roles.with_rank(tx.role).ma
 
 pub fn State.has_shows(self, production_id: Str) -> Bool {
   @shows.count_by(it => it.production, production_id) > 0
+}
+
+fn State.shows_follow(self, production_id: Str, minutes: Minutes, now: Moment) -> Bool {
+  @shows
+    .all_with_key(it => it.production, production_id)
+    .to_list()
+    .all(((id, show)) => @follows(id, show, minutes, now))
+}
+
+// A show keeps the running time that it began with. It can have a form before it has begun only if
+// the clock has gone back.
+pub fn State.follows(self, id: Str, show: Show, minutes: Minutes, now: Moment) -> Bool {
+  show.starts <= now or @forms.count_under(id) > 0 or show.ends == show.starts + 1m * minutes
 }
 
 pub fn State.has_seat(self, key: SlipKey) -> Bool {

@@ -27,6 +27,7 @@ fn starting_state() -> State {
   start.forms.insert(("monday", 2, 1), form([1]))
   start.shows.insert("playing", show_at(Moment.epoch() - 80m + 1ms))
   start.slips.insert(("playing", 1, 1), slip("CODE-LATER"))
+  start.shows.insert("soon", soon())
   start.lighting.insert(("faust", "anns"), change_by("ann"))
   start.lighting.insert(("faust", "bos"), change_by("bo"))
   start.lighting.insert(("faust", "withdrawn"), LightingChange {
@@ -53,6 +54,8 @@ fn show_at(starts: Moment) -> Show { Show { production_id: "faust", starts, ends
 
 // This ended before the change that's being tested.
 fn monday() -> Show { show_at(Moment.epoch() - 2h) }
+
+fn soon() -> Show { show_at(Moment.epoch() + 1ms) }
 
 fn form(asked: List<Int>, ticked: [Int] = []) -> Private<Form> {
   Private(crew, Form { asked, sightings: ticked.map(scene_id => Sighting { scene_id, note: "" }) })
@@ -84,8 +87,8 @@ test "only a stage manager can set someone else's name" {
 test "only a stage manager sets up productions and shows" {
   role: Role? = each(none, :front_of_house, :technician, :stage_manager)
   is_manager = role == :stage_manager
-  longer = Production { ..faust(), minutes: 90 }
-  expect is_allowed(role, db => db.productions.put(each("faust", "new"), longer)) == is_manager
+  renamed = Production { ..faust(), title: "Faustus" }
+  expect is_allowed(role, db => db.productions.put(each("faust", "new"), renamed)) == is_manager
   expect is_allowed(role, db => db.shows.put("tuesday", monday())) == is_manager
   expect is_allowed(role, db => db.slips.put(("monday", 2, 3), slip("CODE-B3"))) == is_manager
 }
@@ -230,6 +233,16 @@ test "a show isn't moved or canceled once a form is back" {
 test "a show is saved with its production's running time" {
   wrong = Show { ..monday(), ends: monday().starts + each(-80m, 79m, 81m) }
   expect not is_allowed(:stage_manager, db => db.shows.put(each("playing", "new"), wrong))
+}
+
+test "a new running time reaches the shows to come" {
+  longer = Production { ..faust(), minutes: 90 }
+  expect broken_rule(:stage_manager, db => db.productions.put("faust", longer))
+    == "a new running time reaches the shows to come"
+  expect is_allowed(:stage_manager, db => {
+    db.productions.put("faust", longer)
+    db.shows.put("soon", Show { ..soon(), ends: soon().starts + 90m })
+  })
 }
 
 test "a technician or a stage manager logs a change in their own name" {
