@@ -10,6 +10,8 @@ import ./questionnaire { report, spotted_in }
 import ./scenes { add_faust, fish, moon }
 import ./shows { add_show, code_of }
 import ./state { Sighting }
+import ./sightings
+import ./sample
 
 // The crew all work on the same data, so this tests what each role is refused. It finds each export
 // by itself, including any that's added later.
@@ -76,7 +78,8 @@ test "neither a visitor nor front of house can tell what a form says" with scena
   set_time_limit(5m)
   two_worlds.run(play, worlds => {
     (boss, una, visitor) = (manager(), usher(), anonymous())
-    show = add_show(boss, add_faust(boss), 1)
+    faust = add_faust(boss)
+    show = add_show(boss, faust, 1)
     (secret_code, own_code) = (code_of(una, show, "A1"), code_of(una, show, "A2"))
     wait(12h)
     sightings: List<Sighting> = [Sighting { scene_id: fish, note: "A white wrist" }]
@@ -86,6 +89,11 @@ test "neither a visitor nor front of house can tell what a form says" with scena
       () => boss.post_call(Server.questionnaire.send(secret_code, sightings)),
       () => boss.post_call(Server.questionnaire.send(secret_code, [])),
     )
+
+    for outsider in [una, visitor] {
+      _ = outsider.post_call(Server.sightings.of_scene(faust, fish, ""))
+      _ = outsider.post_call(Server.sample.load())
+    }
 
     // They've found the used slip on the floor, and have one of their own.
     for code in [secret_code, own_code] {

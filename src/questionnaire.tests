@@ -2,11 +2,13 @@ import calls { Edit }
 import tasks
 import test_tabs { BrowserTab, css, open_tab }
 import server/scenarios { anonymous, kill, start, stored_rows, TestClient, wait }
+import ../share/tally { Tally }
 import ./account { manager }
 import ./main { play }
 import ./productions { Details }
 import ./scenes { add_faust, clock, fish, moon }
 import ./shows { add_show, at, code_of, latest, march }
+import ./sightings
 
 with scenarios
 
@@ -97,6 +99,49 @@ test "of five people who send the same code at once, one succeeds" {
       replies = tasks.map_index(5, _ => anonymous().post_call(Server.questionnaire.send(code, [])))
       expect replies.count(reply => reply.status() == 200) == 1
       expect replies.count(reply => reply.contains(used)) == 4
+    })
+  })
+}
+
+test "of two different forms for one code, the one that's accepted is the one that counts" {
+  play(() => {
+    (code, boss) = (usable_code(), manager())
+    faust = boss.send(Server.productions.list())[0].id
+    calls = [fish, moon].map(id => Server.questionnaire.send(code, spotted_in([id])))
+    simulate(only: [], () => {
+      replies = tasks.map_index(2, index => anonymous().post_call(calls[index]))
+      expect replies.count(reply => reply.contains(used)) == 1
+      counted = [fish, moon].map(
+        id => boss.send(Server.sightings.of_scene(faust, id, "")).lightings[0].total
+      )
+      expect counted == replies.map(reply => Tally {
+        returned: 1,
+        spotted: if reply.status() == 200 { 1 } else { 0 },
+      })
+    })
+  })
+}
+
+test "if a form comes in as its show is being canceled or moved, just one of them goes through" {
+  play(() => {
+    (code, boss) = (usable_code(), manager())
+    seen = latest(boss, boss.send(Server.productions.list())[0].id)
+    change = each(Server.shows.cancel(seen), Server.shows.move(seen, march(9), at(20)))
+    simulate(only: [], () => {
+      [sent, changed] = tasks.map_index(2, index => {
+        if index == 0 {
+          anonymous().post_call(Server.questionnaire.send(code, []))
+        } else {
+          boss.post_call(change)
+        }
+      }) else panic("that's two")
+
+      if sent.status() == 200 {
+        expect changed.contains("Forms have come back") and stored_rows("forms").size == 1
+      } else {
+        expect sent.contains("We don't know that code") or sent.contains("Enjoy the show first")
+        expect changed.status() == 200 and stored_rows("forms").is_empty()
+      }
     })
   })
 }
