@@ -16,35 +16,58 @@ NOTES.md has the rules, and who may do what.
 That needs Node 22.15 or later. Open http://127.0.0.1:8081/crew, sign in, and press "Load a sample production". To try the audience's side, take an unused code from last night's slips, under Shows. Invite the others under Crew, and `stet run` prints their mail.
 
 ## What's proved
-`stet prove --thorough` proves these.
+`stet prove --thorough` proves these. The proofs take Stet's store on trust, and don't say that a call never panics.
 
-Of every mutation, including any that's added later (`State.rules` in src/state.stet):
-- Each slip is for a seat at a show, and keeps its code until that show is canceled. That no two slips share a code is checked on every save, by a unique index.
-- A slip has at most one form, which is saved only after its show has ended, and is never changed or removed.
+Of all the saved rows, after every mutation, including any that's added later (`State.invariants` in src/state.stet). A new release also tests these on the rows that it finds, and won't start if one is false.
+- Each show is of a production that exists, each slip is for a seat at a show that exists, and each form has a slip.
+- No two scenes of a production share an id, and each lighting change is to every scene of a production or to some that it has.
+
+Of what every mutation may change, again including later ones (src/state.stet). These say nothing of rows that an earlier release saved.
+- A slip keeps its code until its show is canceled, and a show that has slips stays with its production.
+- A slip has at most one form, which is saved only after its show has ended, and is never changed or removed. It asks about exactly the scenes that were in the running order at curtain-up, and ticks only those, once each. The sample's made-up forms are checked for that as they're loaded.
+- A show is saved with its production's running time, and a new running time reaches the shows that are still to come.
 - A show isn't moved or canceled once a form is back, and the seating doesn't change while there's a show.
+- No production or scene is removed. Once a production exists, a scene is put in or cut only from that moment on, which makes no difference to a show that began earlier. A new production may come with a past, as the sample does.
 - Only a stage manager changes productions, shows and slips.
-- A lighting change is logged in its author's name. After that it can only be withdrawn, by them or a stage manager.
+- A lighting change is logged by a technician or a stage manager, in their own name, with the true time, and not yet withdrawn. After that it can only be withdrawn, once, by its author or a stage manager, in their own name.
 
-Of who sees what (src/main.stet, src/access.stet and src/questionnaire.stet):
-- Just one function can read a saved form, and it answers only for a technician or a stage manager. Just one can read a saved code, and it refuses technicians. Neither of the audience's two calls can reach them.
+Of the audience's two calls (src/questionnaire.stet). These start from the code as `codes.parse` read it, and compare codes by their SHA-256.
+- A code opens its own seat's form, with the scenes of its own show. It does so whenever it's unused and the show has ended, and nothing else opens a form.
+- A form is accepted exactly when its code would open and it ticks only that show's scenes, once each. The ticks and notes are saved as they were sent, for that code's seat, and no other form changes.
 
-Of the figures (src/judging.stet, share/tally.stet and site/src/rates.stet):
-- Given a scene's reports and the times of its lighting changes, a seat's tally counts exactly the reports from that seat whose shows were under that lighting. Gathering those reports and times, and choosing which two lightings to compare, is only tested.
+Of who sees what (src/main.stet, src/access.stet, src/roles.stet and src/privacy.stet):
+- Just one function hands out saved forms, and it answers exactly the technicians and stage managers, as do the reports. Just one hands out saved codes, and it refuses only technicians. Neither of the audience's calls can reach them. The store's rules also look inside a new form, only to say whether it may be saved.
+- What a saved form says makes no difference to a reply or a refusal from either of the audience's calls, or from the queries for one production, its scenes, its shows and their slips. That a form has come back isn't hidden. The list of productions is only tested, and a call that's added later needs a proof of its own.
+
+Of the figures, from the saved rows to the replies for a scene and for the overview (src/sightings.stet, against the definitions in src/reckoning.stet):
+- Every seat is listed, and the overview has every scene that's in the running order. A seat's tally counts exactly the forms from that seat that were asked about the scene, at that production's shows that began under that lighting. Withdrawn changes and other scenes' changes make no difference.
+- A scene's lightings are those that it was played under, oldest first and once each, and then the one that's in force. A seat's "before" is its tally under the one just before the chosen one, and is empty if there's none.
+- Choosing a change shows the first of those lightings that had it. The overview shows the one that's in force.
+
+Of how a tally is shown (share/tally.stet and site/src/rates.stet):
 - A tally with no forms has no rate, isn't colored as "Nobody seen", and is never called an improvement. A rate is within a point of the exact one, and is 0% or 100% only if that's exact.
+
+## What's checked as it runs
+Every save is checked for these, and is refused if it breaks one:
+- No two slips share a code, by a unique index.
+- Only a stage manager sets someone else's name.
 
 ## What's only tested
 `stet test --thorough --scripts` tests the rest:
-- That a code opens its own seat's form, with the scenes of its own show, and that what's ticked is what's saved.
-- What each screen shows, against figures that were worked out by hand.
-- That each role is refused every call that it isn't listed for, and that the replies to a visitor or to front of house don't depend on what a form says.
-- Several people sending one code at once, lost replies, screens that are out of date, crashes and restarts.
+- How a typed code is read, and that every seat gets a slip.
+- The rest of a scene's report: each lighting's total for the whole house, its shows and changes, the notes, and where "Original lighting" leads. The totals, shows, notes and seats are compared with a model (src/season.tests) on generated seasons, with several seats, cut scenes, and withdrawn, planned and other scenes' changes, both directly and through the server.
+- What each screen sends and shows, against figures that were worked out by hand. That includes drawing each tally at its own seat.
+- That a show can't be scheduled in the past, or to overlap another.
+- That each role is refused every call that it isn't listed for, which is all that covers inviting people and giving out roles, and that no reply to a visitor or to front of house depends on what a form says.
+- That each of the store's rules refuses a bad change.
+- Several people sending one code at once, a form that arrives as its show is canceled or moved, lost replies, screens that are out of date, crashes and restarts. The races run in only a few orders.
 
 By hand, a production with 700 shows and 52,000 forms took about 160 MB, and its reports came in under 30 ms.
 
 A code has 50 random bits, and wrong guesses aren't limited. Anyone who can print the slips could fill in the unused ones. The Czech hasn't been read by a native speaker. It covers just the audience's page, so the build warns that the rest is untranslated.
 
 ## The code
-- src/ is the server. state.stet has what's saved and its rules, access.stet and roles.stet say who may do what, and record.stet and judging.stet turn forms into figures.
+- src/ is the server. state.stet has what's saved and its rules, access.stet and roles.stet say who may do what, and record.stet and judging.stet turn forms into figures. reckoning.stet, record_proof.stet and privacy.stet are only for proofs.
 - site/ is the page, which starts in site/src/app.stet. share/ has what both use.
 - The page uses Stet's look, data table, sortable list, zoomable frame, dialogs, menus, tabs, toasts and tooltips. It leaves combobox's MultiSelect, since scenes are few, and people have to see all of them to tick the right ones.
 - After changing a saved type, run `stet accept` and commit saved/.
