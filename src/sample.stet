@@ -33,11 +33,11 @@ Sample is backend.Change {
     id = tx.new_id()
     db.productions.insert(id, production(on_day(tx.now, show_days[0], hour: 9)))
     add_shows(edit db, id, tx.now, @maker)
-    add_forms(edit db, made_up_forms(id), tx.now)
     for change in SampleChange.all {
       db.lighting.insert((id, change.name), log_entry(change, tx.user_id, tx.now))
     }
 
+    add_forms(edit db, made_up_forms(id), tx.now)
     id
   }
 }
@@ -56,19 +56,26 @@ fn add_shows(edit db: State, production_id: Str, now: Moment, take maker: codes.
 
 // This leaves out the forms for shows that are still to come.
 fn add_forms(edit db: State, forms: [(SlipKey, Form)], now: Moment) {
+  claim only_adds_forms(old db, db, now)
+
   for (key, form) in forms {
-    invariant every other: SlipKey {
-      identical(db.forms.row(other), (old db).forms.row(other))
-        or ((old db).forms.row(other) is none
-          and db.may_have_form(other, now)
-          and db.forms.row(other) is some(saved)
-          and saved.owner == state.crew
-          and db.fits_its_show(other, state.opened(saved)))
-    }
+    invariant only_adds_forms(old db, db, now)
 
     if not db.may_have_form(key, now) { continue }
     if not db.fits_its_show(key, form) { panic("the sample's scenes are played at every show") }
     db.forms.insert(key, Private(state.crew, form))
+  }
+}
+
+// Every earlier form stays, and each new one is such as the store's rules allow.
+spec fn only_adds_forms(earlier: State, later: State, now: Moment) -> Bool {
+  every key: SlipKey {
+    identical(later.forms.row(key), earlier.forms.row(key))
+      or (earlier.forms.row(key) is none
+        and later.may_have_form(key, now)
+        and later.forms.row(key) is some(form)
+        and form.owner == state.crew
+        and later.fits_its_show(key, state.opened(form)))
   }
 }
 

@@ -50,7 +50,7 @@ export query of_scene(
   proof record.agrees(subject, shows, log)
   proof record.position_agrees(subject, shows, log, lighting)
   position = record.position_of(lighting)
-  SceneReport {
+  report = SceneReport {
     scene: scenes.listed(scene),
     seating: production.seating,
     lightings: record.periods.map(period => Lighting {
@@ -61,6 +61,11 @@ export query of_scene(
     seats: seat_results(record, position, production.seating),
     notes: record.notes_in(record.periods[position]),
   }
+
+  spec moments = record.periods.map(period => period.moment)
+  prove identical(report.lightings.map(it => it.period.moment), moments)
+  prove are_results(subject, report.seating, moments, position, report.seats)
+  report
 }
 
 pub data SceneSummary { scene: ListedScene, seats: List<SeatResult> }
