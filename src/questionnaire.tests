@@ -227,6 +227,20 @@ test "a visitor mistypes their code, corrects it and ticks two scenes" with test
   })
 }
 
+test "Enter after a note doesn't send a form that's half filled in" with test_tabs {
+  play(() => {
+    (code, tab) = (usable_code(), open_tab("/"))
+    enter(tab, code)
+    tab.click("Fish")
+    tab.type("What gave them away in Fish?", "A white wrist")
+    tab.press("enter")
+    expect stored_rows("forms").is_empty()
+    tab.click("Moon")
+    tab.click("Send 2 sightings")
+    expect tab.is_visible("Thank you, seat B2")
+  })
+}
+
 test "a visitor answers in Czech, and is refused in Czech" with test_tabs {
   play(() => {
     (code, tab) = (usable_code(), open_tab("/"))
