@@ -241,6 +241,26 @@ test "Enter after a note doesn't send a form that's half filled in" with test_ta
   })
 }
 
+// A form can't be taken back. This goes through the controls by Tab, so it finds any that's added.
+test "a key sends the form exactly when it presses the Send button" with test_tabs {
+  play(() => {
+    (code, tab) = (usable_code(), open_tab("/"))
+    enter(tab, code)
+    for scene in ["Fish", "Moon"] { tab.click(scene) }
+    tab.focus("Fish")
+    key = each("enter", "shift+enter", "space", "escape", "down")
+    for _ in 0..20 {
+      if tab.is_focused(css("button.glow")) { break }
+      tab.press(key)
+      expect stored_rows("forms").is_empty()
+      tab.press("tab")
+    }
+
+    tab.press(key)
+    expect stored_rows("forms").size == Int(key is "enter" | "shift+enter" | "space")
+  })
+}
+
 test "a visitor answers in Czech, and is refused in Czech" with test_tabs {
   play(() => {
     (code, tab) = (usable_code(), open_tab("/"))
