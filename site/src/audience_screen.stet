@@ -82,7 +82,8 @@ view SceneTicks(opened: Opened, on.sent: Int, on.back) {
     <p>{say(:what_counts)}</p>
   </hgroup>
   <form data-never-store="" on.submit={await send()}>
-    <ul class="ticks">
+    // A form can't be taken back, so Enter in a field mustn't send it, even with Shift held.
+    <ul class="ticks" on.keydown={if event.key == "Enter" { event.prevent_default() }}>
       for question in @asked.questions { <SceneTick question={question} ticks={edit @ticks}/> }
     </ul>
     <button class="glow">{say(:send(@ticks.size))}</button>
@@ -114,6 +115,7 @@ view SceneTick(question: Question, edit ticks: Map<Int, Text>) {
         placeholder={say(:note_hint)}
         maxlength="200"
         autocomplete="off"
+        enterkeyhint="done"
         value={note}
         on.input={@ticks[@id] = value}
       />
