@@ -310,6 +310,16 @@ test "the next visitor at a shared device finds nothing of the last one's" with 
   })
 }
 
+test "someone who's handed the device for their own slip isn't told what the last visitor saw"
+    with test_tabs {
+  play(() => {
+    (code, tab) = (usable_code(), open_tab("/"))
+    enter(tab, code)
+    tab.click("Send: I saw nobody")
+    expect tab.is_visible("Enter another slip's code") and not tab.screen().contains("nobody")
+  })
+}
+
 test "the crew watch the forms come back, and see which slips are used" with test_tabs {
   play(() => {
     boss = manager()
