@@ -320,6 +320,36 @@ test "someone who's handed the device for their own slip isn't told what the las
   })
 }
 
+// What the next person can read once a form is sent, up to their own form for `next_code`.
+fn left_on_device(code: Str, ticked: [Text], next_code: Str, device: Str) -> List<Text> {
+  tab = open_tab("/", browser: device)
+  enter(tab, code)
+  for scene in ticked {
+    tab.click(scene)
+    tab.type("What gave them away in {scene}?", "A white wrist")
+  }
+
+  tab.click(css("button.glow"))
+  thanks = tab.screen()
+  tab.click("Enter another slip's code")
+  start = tab.screen()
+  enter(tab, next_code)
+  [thanks, start, tab.screen()]
+}
+
+test "what's left on a shared device is the same, whatever the last visitor sent" with test_tabs {
+  play(() => {
+    boss = manager()
+    faust = add_faust(boss)
+    (monday, tuesday) = (add_show(boss, faust, 1), add_show(boss, faust, 2))
+    wait(48h)
+    next_code = code_of(boss, monday, "A1")
+    ticked: List<Text> = each(["Fish"], ["Moon", "Clock"], ["Fish", "Clock", "Moon"])
+    expect left_on_device(code_of(boss, monday, "B2"), ticked, next_code, "phone")
+      == left_on_device(code_of(boss, tuesday, "B2"), [], next_code, "tablet")
+  })
+}
+
 test "the crew watch the forms come back, and see which slips are used" with test_tabs {
   play(() => {
     boss = manager()
