@@ -12,7 +12,7 @@ The brief doesn't settle these. Each says what the app does for now.
 1. Each slip's code belongs to one seat at one show, and never moves to another.
 2. A code can be used once. It opens its own seat's form, which asks about the scenes of its show and can tick only those. A form that has been returned is never changed or removed.
 3. Nobody returns a form before their show has ended.
-4. Visitors never see others' sightings. A used code only says that it's used, even to its holder.
+4. Visitors never see others' sightings. A used code only says that it's used, even to its holder, and a form that has been sent leaves no sign on the device of what it said.
 5. A seat's rate counts only the forms that were returned from it. A seat that nobody has reported from has no rate, and never passes for one from which nobody was seen.
 6. Each form is judged under the lighting in force at its show, whenever the form was returned and whenever the change was logged.
 7. A show can't be moved or canceled once one of its forms is back, and a production's seating can't change while it has a show.

@@ -269,6 +269,7 @@ test "a visitor answers in Czech, and is refused in Czech" with test_tabs {
     tab.click("Pokračovat")
     for scene in ["Fish", "Moon"] { tab.click(scene) }
     tab.click("Odeslat 2 scény")
+    expect tab.is_visible("Vaše odpovědi pomohou našim technikům, aby herci zůstali skrytí.")
     tab.click("Zadat kód z dalšího lístku")
     tab.type("Kód z lístku ve vašem programu", code)
     tab.click("Pokračovat")

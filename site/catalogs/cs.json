@@ -14,8 +14,7 @@
   "site/src/audience_words.Say.works_once: Your code works once, so you can't change your answers afterward.": "Kód platí jen jednou, takže odpovědi už potom nepůjde změnit.",
   "site/src/audience_words.Say.wrong_seat: This isn't my seat": "To není moje sedadlo",
   "site/src/audience_words.Say.thanks: Thank you, seat {seat}": "Děkujeme, sedadlo {seat}",
-  "site/src/audience_words.Say.saw_nobody: You saw nobody, which is just what our performers hoped to hear.": "Nikoho jste neviděli, a přesně v to naši herci doufali.",
-  "site/src/audience_words.Say.saw_someone: You spotted someone in {count, plural, one {# scene} other {# scenes}}. That tells our technicians where to look.": "Někoho jste zahlédli {count, plural, one {v # scéně} few {ve # scénách} many {v # scénách} other {v # scénách}}. Naši technici teď vědí, kde hledat.",
+  "site/src/audience_words.Say.how_it_helps: Your answers help our technicians to keep the performers hidden.": "Vaše odpovědi pomohou našim technikům, aby herci zůstali skrytí.",
   "site/src/audience_words.Say.another_code: Enter another slip's code": "Zadat kód z dalšího lístku",
   "document: Seen From Your Seat": "Seen From Your Seat",
   "text: A code has ten letters and digits. Check your slip.": "Kód má deset písmen a číslic. Zkontrolujte prosím lístek.",

@@ -9,7 +9,7 @@ import ./prague_time { day_and_time }
 // The code stays out of the address, so that it isn't left in a shared device's history.
 data Opened { code: Text, questionnaire: Questionnaire }
 
-type Step = entering_code | ticking(Opened) | thanked(seat: Text, ticked: Int)
+type Step = entering_code | ticking(Opened) | thanked(seat: Text)
 
 view AudienceScreen() at "/" in Foyer {
   var step = Step.entering_code
@@ -18,14 +18,10 @@ view AudienceScreen() at "/" in Foyer {
     :entering_code => <CodeForm on.open={@step = :ticking(value)}/>
     :ticking(opened) => <SceneTicks
       opened={opened}
-      on.sent={@step = :thanked(opened.questionnaire.seat.label(), value)}
+      on.sent={@step = :thanked(opened.questionnaire.seat.label())}
       on.back={@step = :entering_code}
     />
-    :thanked(seat, ticked) => <Thanks
-      seat={seat}
-      ticked={ticked}
-      on.another={@step = :entering_code}
-    />
+    :thanked(seat) => <Thanks seat={seat} on.another={@step = :entering_code}/>
   }
 }
 
@@ -63,14 +59,14 @@ view CodeForm(on.open: Opened) {
   </p>
 }
 
-view SceneTicks(opened: Opened, on.sent: Int, on.back) {
+view SceneTicks(opened: Opened, on.sent, on.back) {
   live asked = opened.questionnaire
   var ticks = Map<Int, Text>()
 
   fn send() {
     sightings = @ticks.map((scene_id, note) => Sighting { scene_id, note: note.trim() })
     await Server.questionnaire.send(opened.code, sightings)
-    await on.sent(sightings.size)
+    await on.sent()
   }
 
   <div class="ticket">
@@ -123,13 +119,12 @@ view SceneTick(question: Question, edit ticks: Map<Int, Text>) {
   </li>
 }
 
-view Thanks(seat: Str, ticked: Int, on.another) {
+// The next visitor may be handed this screen, so it isn't told what was ticked.
+view Thanks(seat: Str, on.another) {
   <div class="welcome stack">
     <Icon name={icons.sparkles}/>
     <h1 tabindex="-1" autofocus>{say(:thanks(seat))}</h1>
-    <p>
-      if ticked == 0 { {say(:saw_nobody)} } else { {say(:saw_someone(ticked))} }
-    </p>
+    <p>{say(:how_it_helps)}</p>
     <button on.click={on.another()}>{say(:another_code)}</button>
   </div>
 }

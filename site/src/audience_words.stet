@@ -17,8 +17,7 @@ pub table Say             | text: Literal? {
   works_once              | `Your code works once, so you can't change your answers afterward.`
   wrong_seat              | `This isn't my seat`
   thanks(seat: Text)      | `Thank you, seat {seat}`
-  saw_nobody              | `You saw nobody, which is just what our performers hoped to hear.`
-  saw_someone(count: Int) | `You spotted someone in {count, plural, one {# scene} other {# scenes}}. That tells our technicians where to look.`
+  how_it_helps            | `Your answers help our technicians to keep the performers hidden.`
   another_code            | `Enter another slip's code`
 }
 
