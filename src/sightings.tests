@@ -9,7 +9,7 @@ import ./questionnaire { report }
 import ./scene { Wording }
 import ./scenes { add_faust, clock, fish, moon }
 import ./season { busy_season, Expected, Season, seats, today }
-import ./shows { add_show, at, code_of }
+import ./shows { add_show, at, code_of, latest, march }
 import ./state { Sighting }
 
 with scenarios
@@ -70,6 +70,21 @@ test "a change at curtain-up counts for that show, and one a minute later doesn'
     _ = log_change(boss, faust, "Too late", 2, clock: at(20, 1), scope: :only([moon]))
     expect totals(boss, faust, clock) == ["0 of 3", "0 of 7"]
     expect totals(boss, faust, moon) == ["0 of 5", "1 of 5"]
+  })
+}
+
+test "a show that has been played can't be moved to where its forms get another lighting" {
+  play(() => {
+    boss = manager()
+    faust = add_faust(boss)
+    monday = add_show(boss, faust, 1)
+    wait(24h)
+    _ = log_change(boss, faust, "Drape", 2)
+    moving = boss.post_call(Server.shows.move(latest(boss, faust), march(3), at(20)))
+    wait(48h)
+    report(boss, monday, "A1", [fish])
+    expect totals(boss, faust, fish) == ["1 of 1", "0 of 0"]
+    expect moving.contains("That show has ended")
   })
 }
 
