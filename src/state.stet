@@ -185,6 +185,16 @@ pub State is saved_state.Stored {
     kept_shows = tx.keeps_rule("a show isn't moved or canceled once a form is back", show_stays)
     proved require kept_shows
 
+    // Its audience may have gone home with the slips, and their forms are judged by that time.
+    played_stays = shows.all_changes(before.shows, (_, was, is_now) => {
+      earlier = was else return true
+      later = is_now else return true
+      later.starts == earlier.starts or tx.now < earlier.ends
+    })
+
+    kept_curtains = tx.keeps_rule("a show keeps its curtain-up once its codes work", played_stays)
+    proved require kept_curtains
+
     ends_on_time = shows.all_changes(before.shows, (_, _, is_now) => {
       show = is_now else return true
       production = productions.get(show.production_id) else return true

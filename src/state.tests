@@ -27,6 +27,7 @@ fn starting_state() -> State {
   start.forms.insert(("monday", 2, 1), form([1]))
   start.shows.insert("playing", show_at(Moment.epoch() - 80m + 1ms))
   start.slips.insert(("playing", 1, 1), slip("CODE-LATER"))
+  start.shows.insert("just over", show_at(Moment.epoch() - 80m))
   start.shows.insert("soon", soon())
   start.lighting.insert(("faust", "anns"), change_by("ann"))
   start.lighting.insert(("faust", "bos"), change_by("bo"))
@@ -228,6 +229,14 @@ test "a show isn't moved or canceled once a form is back" {
   expect is_allowed(:stage_manager, db => db.shows.put("playing", moved))
   expect not is_allowed(:stage_manager, db => db.shows.put("monday", moved))
   expect not is_allowed(:stage_manager, db => db.shows.remove("monday"))
+}
+
+test "a show keeps its curtain-up once its codes work" {
+  moved = show_at(Moment.epoch() + each(-24h, 24h))
+  expect broken_rule(:stage_manager, db => db.shows.put("just over", moved))
+    == "a show keeps its curtain-up once its codes work"
+  expect is_allowed(:stage_manager, db => db.shows.put("playing", moved))
+  expect is_allowed(:stage_manager, db => db.shows.remove("just over"))
 }
 
 test "a show is saved with its production's running time" {
