@@ -4,6 +4,7 @@
 The brief doesn't settle these. Each says what the app does for now.
 
 - **Which lighting counts if it's changed during a show?** The lighting at curtain-up, for every scene. A change made in the interval counts from the next show.
+- **When is it too late to move or cancel a show?** It can be moved until it has ended, as for a late start, and canceled until a form is back. So a show that's put off and only corrected afterward needs new slips. Canceling one that was really played spoils its audience's codes.
 - **Does a code ever expire?** No. A late form is still judged under the lighting of its own show.
 - **May technicians see the sightings?** Yes, since they have to know whether a change worked. They can't see the codes, so they can't fill in forms about their own work.
 - **Who hands out the slips?** A third role, front of house, who can print them and can't see any sighting.
@@ -15,7 +16,7 @@ The brief doesn't settle these. Each says what the app does for now.
 4. Visitors never see others' sightings. A used code only says that it's used, even to its holder, and a form that has been sent leaves no sign on the device of what it said.
 5. A seat's rate counts only the forms that were returned from it. A seat that nobody has reported from has no rate, and never passes for one from which nobody was seen.
 6. Each form is judged under the lighting in force at its show, whenever the form was returned and whenever the change was logged.
-7. A show can't be moved or canceled once one of its forms is back, and a production's seating can't change while it has a show.
+7. A show can't be moved once it has ended, or canceled once one of its forms is back, and a production's seating can't change while it has a show.
 8. A lighting change is logged in its author's name, with the true time of logging, and is never rewritten or removed. It can only be withdrawn.
 9. A scene is never removed, and its id never comes to mean another. Putting it in or cutting it makes no difference to a show that has begun.
 10. People do only what this table allows.

@@ -26,7 +26,8 @@ Of what every mutation may change, again including later ones (src/state.stet). 
 - A slip keeps its code until its show is canceled, and a show that has slips stays with its production.
 - A slip has at most one form, which is saved only after its show has ended, and is never changed or removed. It asks about exactly the scenes that were in the running order at curtain-up, and ticks only those, once each. The sample's made-up forms are checked for that as they're loaded.
 - A show is saved with its production's running time, and a new running time reaches the shows that are still to come.
-- A show isn't moved or canceled once a form is back, and the seating doesn't change while there's a show.
+- A show keeps its curtain-up once it has ended, and isn't changed or canceled once a form is back.
+- The seating doesn't change while there's a show.
 - No production or scene is removed. Once a production exists, a scene is put in or cut only from that moment on, which makes no difference to a show that began earlier. A new production may come with a past, as the sample does.
 - Only a stage manager changes productions, shows and slips.
 - A lighting change is logged by a technician or a stage manager, in their own name, with the true time, and not yet withdrawn. After that it can only be withdrawn, once, by its author or a stage manager, in their own name.

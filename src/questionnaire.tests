@@ -1,7 +1,7 @@
-import calls { Edit }
+import calls { Edit, ExportCall }
 import tasks
 import test_tabs { BrowserTab, css, open_tab }
-import server/scenarios { anonymous, kill, start, stored_rows, TestClient, wait }
+import server/scenarios { anonymous, kill, Reply, start, stored_rows, TestClient, wait }
 import ../share/tally { Tally }
 import ./account { manager }
 import ./main { play }
@@ -68,12 +68,12 @@ test "a show that's put off after it began takes the running time as it is now" 
     boss = manager()
     faust = add_faust(boss)
     show = add_show(boss, faust, 1)
-    wait(11h)
+    wait(10h + 59m)
     longer =
       Edit.of(Details { title: "Faust", minutes: 60 }, Details { title: "Faust", minutes: 90 })
     _ = boss.send(Server.productions.change_details(faust, longer))
     boss.send(Server.shows.move(latest(boss, faust), march(2), at(20)))
-    wait(24h + 29m)
+    wait(24h + 30m)
     expect report(boss, show, "A1", []) fails e and e.message.contains("21:30 (2. 3. 2027)")
     wait(1m)
     report(boss, show, "A1", [])
@@ -122,26 +122,43 @@ test "of two different forms for one code, the one that's accepted is the one th
   })
 }
 
-test "if a form comes in as its show is being canceled or moved, just one of them goes through" {
+// Sends a form for a show that has just ended, while a stage manager changes that show.
+fn race_a_form(boss: TestClient, code: Str, change: ExportCall<()>) -> (Reply, Reply) {
+  [sent, changed] = tasks.map_index(2, index => {
+    if index == 0 {
+      anonymous().post_call(Server.questionnaire.send(code, []))
+    } else {
+      boss.post_call(change)
+    }
+  }) else panic("that's two")
+
+  (sent, changed)
+}
+
+test "if a form comes in as its show is being canceled, just one of them goes through" {
   play(() => {
     (code, boss) = (usable_code(), manager())
     seen = latest(boss, boss.send(Server.productions.list())[0].id)
-    change = each(Server.shows.cancel(seen), Server.shows.move(seen, march(9), at(20)))
     simulate(only: [], () => {
-      [sent, changed] = tasks.map_index(2, index => {
-        if index == 0 {
-          anonymous().post_call(Server.questionnaire.send(code, []))
-        } else {
-          boss.post_call(change)
-        }
-      }) else panic("that's two")
-
+      (sent, canceled) = race_a_form(boss, code, Server.shows.cancel(seen))
       if sent.status() == 200 {
-        expect changed.contains("Forms have come back") and stored_rows("forms").size == 1
+        expect canceled.contains("Forms have come back") and stored_rows("forms").size == 1
       } else {
-        expect sent.contains("We don't know that code") or sent.contains("Enjoy the show first")
-        expect changed.status() == 200 and stored_rows("forms").is_empty()
+        expect sent.contains("We don't know that code")
+        expect canceled.status() == 200 and stored_rows("forms").is_empty()
       }
+    })
+  })
+}
+
+test "if a form comes in as its show is being moved, the form goes through" {
+  play(() => {
+    (code, boss) = (usable_code(), manager())
+    seen = latest(boss, boss.send(Server.productions.list())[0].id)
+    simulate(only: [], () => {
+      (sent, moved) = race_a_form(boss, code, Server.shows.move(seen, march(9), at(20)))
+      expect sent.status() == 200 and stored_rows("forms").size == 1
+      expect moved.contains("Forms have come back") or moved.contains("That show has ended")
     })
   })
 }

@@ -118,6 +118,12 @@ export mutation move(
   clock: time.TimeOfDay,
 ) {
   show = show_to_change(db, user, seen)
+  if show.ends <= tx.now {
+    fail calls.invalid(
+      "That show has ended, so it can't be moved. If it wasn't played, cancel it and schedule another."
+    )
+  }
+
   starts = prague.moment_at(date, clock)
   minutes = access.production(db, user, show.production_id, :manage).minutes
   moved = Show { ..show, starts, ends: starts + 1m * minutes }

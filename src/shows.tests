@@ -143,6 +143,23 @@ test "a stage manager abroad schedules, moves and cancels shows by Prague's cloc
   })
 }
 
+test "a show can be moved until it has ended, and then only canceled" with test_tabs {
+  play(() => {
+    boss = manager()
+    faust = add_faust(boss)
+    _ = add_show(boss, faust, 1)
+    wait(10h + 59m)
+    tab = boss.open_tab("/crew/{faust}/shows")
+    tab.click("Change Mon 1 Mar 2027, 20:00")
+    expect tab.is_visible("Move to another time")
+    wait(70s)
+    expect not tab.is_visible("Move to another time")
+    tab.click("Cancel this show")
+    tab.click("Cancel the show")
+    expect boss.send(Server.shows.list(faust)).is_empty()
+  })
+}
+
 test "front of house print each seat's code on its slip, and can't change the show" with test_tabs {
   play(() => {
     boss = manager()

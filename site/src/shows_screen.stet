@@ -113,7 +113,9 @@ view ShowActions(production_id: Text, row: Row, me: account.Me) {
     if me.allowed.has(:manage) {
       <menus.Menu class="ghost icon small" aria-label="Change {@when}" disabled={row.forms > 0}>
         view label() { <Icon name={icons.ellipsis}/> }
-        <menus.MenuItem on.click={@is_moving = true}>"Move to another time"</menus.MenuItem>
+        if row.stage is not :over {
+          <menus.MenuItem on.click={@is_moving = true}>"Move to another time"</menus.MenuItem>
+        }
         <menus.MenuItem on.click={await cancel()}>"Cancel this show"</menus.MenuItem>
       </menus.Menu>
     }
