@@ -4,9 +4,10 @@ import server/scenarios { TestClient, wait }
 import ./account { manager, sign_in_by_form }
 import ./main { play }
 import ./people { technician, usher }
-import ./productions { add_production }
+import ./productions { add_production, Details }
 import ./questionnaire
 import ./scenes { add_faust }
+import ./state { Minutes }
 
 with scenarios
 
@@ -73,6 +74,24 @@ test "a show needs scenes, and a time that's free and hasn't passed" {
     wait(10h)
     expect boss.send(Server.shows.list(faust)).map(show => show.stage)
       == [:upcoming, :playing, :over]
+  })
+}
+
+fn set_minutes(boss: TestClient, production_id: Str, minutes: Minutes) {
+  was = boss.send(Server.productions.one(production_id)).details
+  change = Edit.of(was, Details { ..was, minutes })
+  _ = boss.send(Server.productions.change_details(production_id, change))
+}
+
+test "a longer running time can't run one show into the next" {
+  play(() => {
+    boss = manager()
+    faust = add_faust(boss)
+    _ = (add_show(boss, faust, 1), boss.send(Server.shows.schedule(faust, march(1), at(18, 30))))
+    set_minutes(boss, faust, 90)
+    expect set_minutes(boss, faust, 91) fails e
+      and e.message.starts_with("The show at 18:30 on 1 March would then overlap the next.")
+    expect boss.send(Server.productions.one(faust)).details.minutes == 90
   })
 }
 
