@@ -95,6 +95,56 @@ test "a longer running time can't run one show into the next" {
   })
 }
 
+type HalfHours = Int where 1 <= it <= 8
+type Planning = schedule(HalfHours) | move_latest(HalfHours) | run_for(HalfHours)
+
+test "a change to the shows' times is made exactly when it leaves none overlapping" (
+  steps: List<Planning>,
+) {
+  set_time_limit(2m)
+  play(() => {
+    boss = manager()
+    faust = add_faust(boss)
+    _ = [12, 15].map(hour => boss.send(Server.shows.schedule(faust, march(2), at(hour))))
+
+    // These are in half hours, and the starts count from noon.
+    var starts: List<Int> = [0, 6], length = 2
+    for step in steps {
+      var new_starts = copy starts, new_length = length
+      is_made = {
+        match step {
+          :schedule(start) => {
+            new_starts.push(start)
+            _ = boss.send(Server.shows.schedule(faust, march(2), after_noon(start)))
+          }
+          :move_latest(start) => {
+            new_starts[new_starts.size - 1] = start
+            boss.send(Server.shows.move(latest(boss, faust), march(2), after_noon(start)))
+          }
+          :run_for(halves) => {
+            new_length = halves
+            set_minutes(boss, faust, 30 * halves)
+          }
+        }
+
+        true
+      } catch e {
+        expect e.kind is :invalid
+        false
+      }
+
+      new_starts.sort()
+      expect is_made
+        == every i in 1..new_starts.size { new_starts[i - 1] + new_length <= new_starts[i] }
+      if is_made { (starts, length) = (new_starts, new_length) }
+    }
+  })
+}
+
+fn after_noon(halves: HalfHours) -> time.TimeOfDay {
+  at(12 + halves / 2, minute: 30 * (halves % 2))
+}
+
 test "a show that's moved keeps its codes, and can't be canceled from a screen that's behind" {
   play(() => {
     boss = manager()

@@ -195,6 +195,15 @@ pub State is saved_state.Stored {
     kept_curtains = tx.keeps_rule("a show keeps its curtain-up once its codes work", played_stays)
     proved require kept_curtains
 
+    // This isn't an invariant, since an earlier release may have saved shows that overlap.
+    takes_free_time = shows.all_changes(before.shows, (id, was, is_now) => {
+      show = is_now else return true
+      (was is some(earlier) and earlier.starts <= show.starts and show.ends <= earlier.ends)
+        or after.show_in_the_way(id, show) is none
+    })
+
+    tx.guard_rule("a show only takes time that its production has free", takes_free_time)
+
     ends_on_time = shows.all_changes(before.shows, (_, _, is_now) => {
       show = is_now else return true
       production = productions.get(show.production_id) else return true
@@ -348,6 +357,16 @@ fn may(tx: saved_state.Tx, action: Action) -> Bool { roles.with_rank(tx.role).ma
 
 pub fn State.has_shows(self, production_id: Str) -> Bool {
   @shows.count_by(it => it.production, production_id) > 0
+}
+
+// Another show of the same production that would be on stage at the same time.
+pub fn State.show_in_the_way(self, id: Str, show: Show) -> Show? {
+  for row in @shows.all_with_key(it => it.production, show.production_id) {
+    other = row.value()
+    if other.starts < show.ends and show.starts < other.ends and row.key() != id { return other }
+  }
+
+  none
 }
 
 fn State.shows_follow(self, production_id: Str, minutes: Minutes, now: Moment) -> Bool {

@@ -58,6 +58,9 @@ fn monday() -> Show { show_at(Moment.epoch() - 2h) }
 
 fn soon() -> Show { show_at(Moment.epoch() + 1ms) }
 
+// No other show is in the way of this one.
+fn next_day() -> Show { show_at(Moment.epoch() + 24h) }
+
 fn form(asked: List<Int>, ticked: [Int] = []) -> Private<Form> {
   Private(crew, Form { asked, sightings: ticked.map(scene_id => Sighting { scene_id, note: "" }) })
 }
@@ -90,7 +93,7 @@ test "only a stage manager sets up productions and shows" {
   is_manager = role == :stage_manager
   renamed = Production { ..faust(), title: "Faustus" }
   expect is_allowed(role, db => db.productions.put(each("faust", "new"), renamed)) == is_manager
-  expect is_allowed(role, db => db.shows.put("tuesday", monday())) == is_manager
+  expect is_allowed(role, db => db.shows.put("tuesday", next_day())) == is_manager
   expect is_allowed(role, db => db.slips.put(("monday", 2, 3), slip("CODE-B3"))) == is_manager
 }
 
@@ -225,9 +228,9 @@ test "a form asks about the scenes of its show, and ticks only those, once each"
 }
 
 test "a show isn't moved or canceled once a form is back" {
-  moved = show_at(Moment.epoch() - 3h)
-  expect is_allowed(:stage_manager, db => db.shows.put("playing", moved))
-  expect not is_allowed(:stage_manager, db => db.shows.put("monday", moved))
+  rule = "a show isn't moved or canceled once a form is back"
+  expect is_allowed(:stage_manager, db => db.shows.put("playing", next_day()))
+  expect broken_rule(:stage_manager, db => db.shows.put("monday", next_day())) == rule
   expect not is_allowed(:stage_manager, db => db.shows.remove("monday"))
 }
 
@@ -239,8 +242,27 @@ test "a show keeps its curtain-up once its codes work" {
   expect is_allowed(:stage_manager, db => db.shows.remove("just over"))
 }
 
+test "a show only takes time that its production has free" {
+  rule = "a show only takes time that its production has free"
+  id = each("playing", "new")
+  expect is_allowed(:stage_manager, db => db.shows.put(id, show_at(soon().ends)))
+  expect broken_rule(:stage_manager, db => db.shows.put(id, show_at(soon().ends - 1ms))) == rule
+  expect is_allowed(:stage_manager, db => db.shows.put("new", Show {
+    ..soon(),
+    production_id: "golem",
+  }))
+
+  // Monday's show already overlaps this one, which doesn't stop it from being made shorter.
+  shorter = Show { ..show_at(Moment.epoch() - 80m), ends: Moment.epoch() - 10m }
+  expect is_allowed(:stage_manager, db => {
+    db.productions.put("faust", Production { ..faust(), minutes: 70 })
+    db.shows.put("soon", Show { ..soon(), ends: soon().starts + 70m })
+    db.shows.put("just over", shorter)
+  })
+}
+
 test "a show is saved with its production's running time" {
-  wrong = Show { ..monday(), ends: monday().starts + each(-80m, 79m, 81m) }
+  wrong = Show { ..next_day(), ends: next_day().starts + each(-80m, 79m, 81m) }
   expect not is_allowed(:stage_manager, db => db.shows.put(each("playing", "new"), wrong))
 }
 
