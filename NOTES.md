@@ -37,7 +37,7 @@ The brief doesn't settle these. Each says what the app does for now.
 - Every date and time is Prague's, wherever the reader is.
 - Rows are lettered from the stage, and seats are numbered from the left as you face it. There can be 26 rows of 40, and a new production starts with the newest one's seating.
 - A show can't be scheduled for a time that has passed, to overlap another of its production, or before there are scenes.
-- A show ends when its production's running time is up. Changing that time affects the shows that haven't begun, and any that's moved afterward.
+- A show ends when its production's running time is up. Changing that time affects the shows that haven't begun, and any that's moved afterward. A longer time is refused if it would run one show into the next.
 - A show that's moved keeps its codes, and a canceled one's stop working.
 - A code's case, spaces and dashes don't matter. O is read as 0, and I and L as 1.
 - A form asks about the scenes that were in the running order when its show began. A scene that's added, cut or brought back later makes no difference to it.

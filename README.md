@@ -52,13 +52,14 @@ Of how a tally is shown (share/tally.stet and site/src/rates.stet):
 Every save is checked for these, and is refused if it breaks one:
 - No two slips share a code, by a unique index.
 - Only a stage manager sets someone else's name.
+- No show comes to overlap another of its production, whether it's scheduled, moved or made longer.
 
 ## What's only tested
 `stet test --thorough --scripts` tests the rest:
 - How a typed code is read, and that every seat gets a slip.
 - The rest of a scene's report: each lighting's total for the whole house, its shows and changes, the notes, and where "Original lighting" leads. The totals, shows, notes and seats are compared with a model (src/season.tests) on generated seasons, with several seats, cut scenes, and withdrawn, planned and other scenes' changes, both directly and through the server.
 - What each screen sends and shows, against figures that were worked out by hand. That includes drawing each tally at its own seat.
-- That a show can't be scheduled in the past, or to overlap another.
+- That a show can't be scheduled in the past, and that a time that's free isn't refused.
 - That each role is refused every call that it isn't listed for, which is all that covers inviting people and giving out roles, and that no reply to a visitor or to front of house depends on what a form says.
 - That each of the store's rules refuses a bad change.
 - Several people sending one code at once, a form that arrives as its show is canceled or moved, lost replies, screens that are out of date, crashes and restarts. The races run in only a few orders.

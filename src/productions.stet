@@ -3,6 +3,7 @@ import calls { Edit }
 import server/backend { Tx, User }
 import ../share/seating { Seating }
 import ./access
+import ./prague
 import ./scene { Title }
 import ./state { Minutes, Production, Show, State }
 
@@ -76,11 +77,20 @@ export mutation change_details(
     }
 
     if show.starts > tx.now and db.forms.count_under(show_id) == 0 {
-      db.shows.put(show_id, Show { ..show, ends: show.starts + 1m * details.minutes })
+      retimed = Show { ..show, ends: show.starts + 1m * details.minutes }
+      if retimed.ends > show.ends { check_room(db, show_id, retimed) }
+      db.shows.put(show_id, retimed)
     }
   }
 
   details
+}
+
+fn check_room(db: State, show_id: Str, longer: Show) {
+  if db.show_in_the_way(show_id, longer) is not none {
+    when = prague.describe(longer.starts)
+    fail calls.invalid("The show at {when} would then overlap the next. Move one of them first.")
+  }
 }
 
 // Archiving only tidies the list. The production's codes go on working.

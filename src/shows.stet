@@ -56,7 +56,7 @@ NewShow is backend.Change {
       ends: @starts + 1m * production.minutes,
     }
 
-    check_time(db, user, tx.now, id, show)
+    check_time(db, tx.now, id, show)
     var maker = copy @maker
     add_with_slips(edit db, id, show, edit maker)
     id
@@ -82,18 +82,13 @@ fn unused_code(db: State, edit maker: codes.Maker) -> Text {
   }
 }
 
-fn check_time(db: State, user: User, now: Moment, id: Str, show: Show) {
+fn check_time(db: State, now: Moment, id: Str, show: Show) {
   if show.starts <= now {
     fail calls.invalid("That time has already passed.", field: "date")
   }
 
-  for (other_id, other) in access.shows(db, user, show.production_id) {
-    if other_id != id and other.starts < show.ends and show.starts < other.ends {
-      fail calls.invalid(
-        "That overlaps the show at {prague.describe(other.starts)}.",
-        field: "clock",
-      )
-    }
+  if db.show_in_the_way(id, show) is some(other) {
+    fail calls.invalid("That overlaps the show at {prague.describe(other.starts)}.", field: "clock")
   }
 }
 
@@ -127,7 +122,7 @@ export mutation move(
   starts = prague.moment_at(date, clock)
   minutes = access.production(db, user, show.production_id, :manage).minutes
   moved = Show { ..show, starts, ends: starts + 1m * minutes }
-  check_time(db, user, tx.now, seen.value.id, moved)
+  check_time(db, tx.now, seen.value.id, moved)
   db.shows.put(seen.value.id, moved)
 }
 
