@@ -79,13 +79,9 @@ test "a change needs a scene that exists, and front of house can't log or read o
 test "a change can't fill the log by naming a scene again and again" {
   play(() => {
     (faust, tom) = (add_faust(manager()), technician())
-    expect log_change(
-      tom,
-      faust,
-      "Tubes",
-      1,
-      scope: :only(List.filled(each(2, 1_000), fish)),
-    ) fails e and e.message == "A scene can only be ticked once."
+    scope = Scope.only(List.filled(each(2, 1_000), fish))
+    expect log_change(tom, faust, "Tubes", 1, scope: scope) fails e
+      and e.message == "A scene can only be ticked once."
     expect tom.send(Server.lighting.log(faust)).is_empty()
   })
 }

@@ -79,6 +79,15 @@ pub fn Scope.has(self, scene_id: Int) -> Bool {
   }
 }
 
+pub fn Scope.has_repeats(self) -> Bool {
+  claim result
+    == (self is :only(ids) and any j in 0..ids.size {
+      any i in 0..j { ids[i] == ids[j] }
+    })
+
+  self is :only(scene_ids) and Set.of(scene_ids).size < scene_ids.size
+}
+
 // `effective` is when the lights were changed, which may be before or after it was `logged`.
 pub data LightingChange {
   summary: Title,
@@ -236,6 +245,15 @@ pub State is saved_state.Stored {
 
     kept_fresh = tx.keeps_rule("a new change is logged now, and isn't withdrawn", starts_fresh)
     proved require kept_fresh
+
+    // The log is never cleared, and every report reads it. This bounds an entry's size, along with
+    // the invariant that its scenes exist and the limits on its texts.
+    names_scenes_once = lighting.all_changes(before.lighting, (_, was, is_now) => {
+      was is not none or is_now is not some(entry) or not entry.scope.has_repeats()
+    })
+
+    kept_size = tx.keeps_rule("a new change names each of its scenes once", names_scenes_once)
+    proved require kept_size
 
     is_only_withdrawn = lighting.all_changes(before.lighting, (_, was, is_now) => {
       entry = was else return true

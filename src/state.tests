@@ -190,6 +190,11 @@ test "a lighting change is to scenes of its production" {
   expect not is_allowed(:technician, db => db.lighting.put(("nothing", "new"), change_by("ann")))
 }
 
+test "a new change names each of its scenes once" {
+  repeated = LightingChange { ..change_by("ann"), scope: :only([1, 2, each(1, 2)]) }
+  expect broken_by_entry(repeated) == "a new change names each of its scenes once"
+}
+
 test "a slip keeps its code until its show is canceled" {
   expect not is_allowed(:stage_manager, db => db.slips.put(("monday", 1, 1), slip("NEW")))
   expect not is_allowed(:stage_manager, db => db.slips.remove(("monday", 1, 1)))
