@@ -30,7 +30,7 @@ Of what every mutation may change, again including later ones (src/state.stet). 
 - The seating doesn't change while there's a show.
 - No production or scene is removed. Once a production exists, a scene is put in or cut only from that moment on, which makes no difference to a show that began earlier. A new production may come with a past, as the sample does.
 - Only a stage manager changes productions, shows and slips.
-- A lighting change is logged by a technician or a stage manager, in their own name, with the true time, and not yet withdrawn. After that it can only be withdrawn, once, by its author or a stage manager, in their own name.
+- A lighting change is logged by a technician or a stage manager, in their own name, with the true time, naming no scene twice, and not yet withdrawn. After that it can only be withdrawn, once, by its author or a stage manager, in their own name.
 
 Of the audience's two calls (src/questionnaire.stet). These start from the code as `codes.parse` read it, and compare codes by their SHA-256.
 - A code opens its own seat's form, with the scenes of its own show. It does so whenever it's unused and the show has ended, and nothing else opens a form.

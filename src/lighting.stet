@@ -61,6 +61,7 @@ export mutation add(
   clock: time.TimeOfDay,
 ) {
   production = access.production(db, user, production_id, :log_lighting)
+  if scope.has_repeats() { fail calls.invalid("A scene can only be ticked once.") }
   if scope is :only(scene_ids) {
     if scene_ids.is_empty() {
       fail calls.invalid("Tick the scenes whose lighting changed.")
