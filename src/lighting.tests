@@ -43,6 +43,19 @@ test "a technician logs changes, which are listed by when they take effect" with
   })
 }
 
+test "a change can be logged late for a scene that has since been cut" with test_tabs {
+  play(() => {
+    boss = manager()
+    faust = add_faust(boss)
+    boss.send(Server.scenes.set_cut(faust, fish, true))
+    tab = technician().open_tab("/crew/{faust}/lighting")
+    tab.type("What changed", "Drape")
+    tab.click("Fish (cut)")
+    tab.click("Log the change")
+    expect tab.texts(css(".log .badge")) == ["Fish"]
+  })
+}
+
 test "only its author or a stage manager can withdraw a change, and it stays in the log"
     with test_tabs {
   play(() => {
