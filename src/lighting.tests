@@ -56,6 +56,31 @@ test "a change can be logged late for a scene that has since been cut" with test
   })
 }
 
+test "a change is logged for just the scenes that show as ticked, and any can be ticked" (
+  is_ticked: [Bool; 3],
+  is_cut: [Bool; 3],
+) with test_tabs {
+  play(() => {
+    boss = manager()
+    faust = add_faust(boss)
+    titles: List<Text> = ["Fish", "Clock", "Moon"]
+    boxes = titles.map(title => css("fieldset label", showing: title))
+    tab = boss.open_tab("/crew/{faust}/lighting")
+    tab.type("What changed", "Drape")
+    for index, box in boxes {
+      if is_ticked[index] { tab.click(box) }
+      boss.send(Server.scenes.set_cut(faust, index + 1, is_cut[index]))
+      wait(3s)
+    }
+
+    expect boxes.all(box => tab.is_visible(box))
+    shown = titles.filter(title => tab.count(css("label:has(:checked)", showing: title)) == 1)
+    expect titles.map(title => shown.has(title)) == is_ticked
+    tab.click("Log the change")
+    expect tab.texts(css(".log .badge")) == shown
+  })
+}
+
 test "only its author or a stage manager can withdraw a change, and it stays in the log"
     with test_tabs {
   play(() => {
