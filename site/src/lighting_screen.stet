@@ -30,10 +30,7 @@ view LightingScreen(production_id: Text) at "/crew/{production_id}/lighting" in 
         for entry in @entries { <LogEntry production_id={production_id} entry={entry}/> }
       </ol>
     </div>
-    <ChangeForm
-      production_id={production_id}
-      choices={@all_scenes.filter(scene => not scene.is_cut)}
-    />
+    <ChangeForm production_id={production_id} choices={@all_scenes}/>
   </div>
 }
 
@@ -135,7 +132,7 @@ view ChangeForm(production_id: Text, choices: List<ListedScene>) {
               if checked { @ticked.push(scene.id) } else { @ticked.retain(id => id != scene.id) }
             }
           />
-          {scene.wording.title}
+          {scene.wording.title} if scene.is_cut { " (cut)" }
         </label>
       }
     </fieldset>
