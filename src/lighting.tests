@@ -81,6 +81,20 @@ test "a change is logged for just the scenes that show as ticked, and any can be
   })
 }
 
+test "a change that's entered just before midnight keeps its date" with test_tabs {
+  play(() => {
+    faust = add_faust(manager())
+    wait(13h + 55m)
+    tab = technician().open_tab("/crew/{faust}/lighting")
+    tab.type("Time in Prague", "17:00")
+    wait(10m)
+    tab.type("What changed", "Drape")
+    tab.click("Fish")
+    tab.click("Log the change")
+    expect tab.texts(css(".log time")) == ["Mon 1 Mar 2027, 17:00"]
+  })
+}
+
 test "only its author or a stage manager can withdraw a change, and it stays in the log"
     with test_tabs {
   play(() => {
