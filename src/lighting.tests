@@ -1,4 +1,4 @@
-import test_tabs { css }
+import test_tabs { BrowserTab, css }
 import server/scenarios { TestClient, wait }
 import ./account { manager }
 import ./main { play }
@@ -92,6 +92,46 @@ test "a change that's entered just before midnight keeps its date" with test_tab
     tab.click("Fish")
     tab.click("Log the change")
     expect tab.texts(css(".log time")) == ["Mon 1 Mar 2027, 17:00"]
+  })
+}
+
+fn date_and_time(tab: BrowserTab) -> (Text, Text) {
+  (tab.value("Date"), tab.value("Time in Prague"))
+}
+
+test "a suggested date and time move on together, and stay once either is entered" with test_tabs {
+  play(() => {
+    boss = manager()
+    faust = add_faust(boss)
+    wait(13h + 55m)
+    is_for_show = each(false, true)
+    tab = boss.open_tab(if is_for_show { "/crew/{faust}/shows" } else { "/crew/{faust}/lighting" })
+    if is_for_show { tab.click("Schedule a show") }
+    suggested = date_and_time(tab)
+    entry: (Text, Text)? = each(none, ("Date", "2027-03-20"), ("Time in Prague", "17:00"))
+    if entry is some((field, text)) { tab.type(field, text) }
+    entered = date_and_time(tab)
+
+    // Midnight passes, and someone else schedules a show.
+    _ = boss.send(Server.shows.schedule(faust, march(9), at(19)))
+    wait(10m)
+    if entry is none {
+      expect date_and_time(tab).0 != suggested.0 and date_and_time(tab).1 != suggested.1
+    } else {
+      expect date_and_time(tab) == entered
+    }
+  })
+}
+
+test "once a change is logged, the form suggests the time now again" with test_tabs {
+  play(() => {
+    tab = technician().open_tab("/crew/{add_faust(manager())}/lighting")
+    tab.type("What changed", "Drape")
+    tab.click("Fish")
+    tab.type("Time in Prague", "08:00")
+    tab.click("Log the change")
+    wait(24h + 30s)
+    expect date_and_time(tab) == ("2027-03-02", "10:00")
   })
 }
 
