@@ -22,10 +22,14 @@ pub fn clock_at(moment: Moment) -> Text {
   "{clock.hour.zero_pad(2)}:{clock.minute.zero_pad(2)}"
 }
 
-// The fields for a mutation's `date` and `clock`.
+// The fields for a mutation's `date` and `clock`. They follow what's suggested until either is
+// entered, and then both stay, so that midnight can't put a typed time on another day.
 pub view TimeFields(date: time.Date, clock: Str) {
-  <div class="field-pair">
-    <Field label="Date" name="date" type="date" value="{date}" required/>
-    <Field label="Time in Prague" name="clock" type="time" value={clock} required/>
+  var kept: (time.Date, Text)? = none
+  live suggested = @kept else (date, Text(clock))
+
+  <div class="field-pair" on.input={@kept = @suggested}>
+    <Field label="Date" name="date" type="date" value="{@suggested.0}" required on.reset={@kept = none}/>
+    <Field label="Time in Prague" name="clock" type="time" value={@suggested.1} required/>
   </div>
 }
