@@ -435,6 +435,30 @@ test "the overview has each scene's rate now, and how the last change moved it" 
   })
 }
 
+test "the overview claims no improvement that the comparison doesn't" with test_tabs {
+  play(() => {
+    boss = manager()
+    faust = add_faust(boss)
+    shows = [1, 2, 3, 4, 5, 6].map(day => add_show(boss, faust, day))
+    wait(144h)
+    _ = log_change(boss, faust, "Drape", 4)
+
+    // 1 of 12 forms before, and 1 of 13 after.
+    for (first_show, forms) in [(0, 12), (3, 13)] {
+      for form in 0..forms {
+        seat = ["A1", "A2", "B1", "B2", "B3"][form % 5]
+        report(boss, shows[first_show + form / 5], seat, if form == 0 { [fish] } else { [] })
+      }
+    }
+
+    tab = boss.open_tab("/crew/{faust}/scenes/{fish}?tab=compare")
+    expect tab.is_visible("Sightings stayed at about 8%")
+    tab.click("Scenes")
+    expect tab.texts(css(".rate-chip"))[0] == "8%"
+    expect tab.texts(css(".trend"))[0] == "It was 8% before the last lighting change"
+  })
+}
+
 test "front of house go straight to the shows, and a new production says what it needs"
     with test_tabs {
   play(() => {
