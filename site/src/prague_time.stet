@@ -29,7 +29,14 @@ pub view TimeFields(date: time.Date, clock: Str) {
   live suggested = @kept else (date, Text(clock))
 
   <div class="field-pair" on.input={@kept = @suggested}>
-    <Field label="Date" name="date" type="date" value="{@suggested.0}" required on.reset={@kept = none}/>
+    <Field
+      label="Date"
+      name="date"
+      type="date"
+      value="{@suggested.0}"
+      required
+      on.reset={@kept = none}
+    />
     <Field label="Time in Prague" name="clock" type="time" value={@suggested.1} required/>
   </div>
 }
