@@ -63,6 +63,19 @@ pub fn shift(before: Tally, after: Tally) -> Shift {
   if is_now < was { :seen_less } else if is_now > was { :seen_more } else { :seen_as_often }
 }
 
+// What to say of the whole house, beside its two percents.
+pub fn house_shift(before: Tally, after: Tally) -> Shift {
+  // A fall or a rise is announced exactly when a reader can see it in the figures.
+  claim if before.percent() is some(was) and after.percent() is some(is_now) {
+    (result is :seen_less) == (is_now < was) and (result is :seen_more) == (is_now > was)
+  }
+
+  claim result == shift(before, after)
+    or (result is :seen_as_often and shift(before, after) is :seen_less | :seen_more)
+
+  shift(before, after)
+}
+
 fn of(spotted: Size, returned: Size) -> Tally { Tally { returned, spotted } }
 
 expect [of(0, 0), of(0, 4), of(1, 3), of(2, 3), of(1, 8)].map(tally => tally.percent())

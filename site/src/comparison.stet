@@ -1,7 +1,7 @@
 // A scene's sightings before and after a lighting change.
 import extra/zoomable { Zoomable }
 import ../../share/seating { Seat, Seating }
-import ../../share/tally { Shift, shift, Tally, total }
+import ../../share/tally { house_shift, Shift, shift, Tally, total }
 import ../../src/sightings { Lighting, SceneReport, SeatResult }
 import ./lighting_picker { period_title, shows_text }
 import ./rates { forms_text, RateLegend, RateSeat, rate_text }
@@ -43,7 +43,7 @@ pub view Comparison(report: SceneReport) {
 }
 
 view Verdict(before: Tally, after: Lighting, seats: List<SeatResult>) {
-  live overall = shift(before, after.total)
+  live overall = house_shift(before, after.total)
   live fewest = min(before.returned, after.total.returned)
 
   <div class="verdict">

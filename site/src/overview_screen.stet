@@ -1,6 +1,6 @@
 // Every scene of a production at a glance, under the lighting that's in force.
 import ../../share/seating { Seating }
-import ../../share/tally { shift, Tally, total }
+import ../../share/tally { house_shift, Tally, total }
 import ../../src/account
 import ../../src/sightings { SceneSummary }
 import ./production_layout { InProduction }
@@ -74,7 +74,7 @@ view Trend(before: Tally, after: Tally) {
   live was = "{rate_text(before)} before the last lighting change"
 
   <p class="trend">
-    match shift(before, after) {
+    match house_shift(before, after) {
       :seen_less => <span class="success">"▼ Down from {@was}"</span>
       :seen_more => <span class="danger">"▲ Up from {@was}"</span>
       :seen_as_often | :never_seen | :unreported_since => <span class="muted">"It was {@was}"</span>
