@@ -46,7 +46,7 @@ The brief doesn't settle these. Each says what the app does for now.
 - A lighting change applies to the scenes that it names, which may be cut, or to every scene. It may be logged late or ahead of time. One that takes effect exactly at curtain-up is in force for that show.
 - The lighting form suggests the time now. Once a date or a time is entered, there or for a show, neither moves by itself.
 - Changes with no show between them are compared as one, since no audience saw them apart.
-- A comparison is between one lighting and the one just before it. It warns if either has under 20 forms.
+- A comparison is between one lighting and the one just before it. It warns if either has under 20 forms. The house's rate only counts as changed if its whole percent has, but a seat's is compared exactly.
 - A withdrawn change stays in the log, and forms are judged as if it had never been made.
 - A production can be archived but not deleted, and its codes go on working.
 - The sample can only be loaded while there's no production.

@@ -47,6 +47,7 @@ Of the figures, from the saved rows to the replies for a scene and for the overv
 
 Of how a tally is shown (share/tally.stet and site/src/rates.stet):
 - A tally with no forms has no rate, isn't colored as "Nobody seen", and is never called an improvement. A rate is within a point of the exact one, and is 0% or 100% only if that's exact.
+- The whole house's rate is called a fall or a rise exactly when its two percents show one.
 
 ## What's checked as it runs
 Every save is checked for these, and is refused if it breaks one:

@@ -73,7 +73,25 @@ pub fn house_shift(before: Tally, after: Tally) -> Shift {
   claim result == shift(before, after)
     or (result is :seen_as_often and shift(before, after) is :seen_less | :seen_more)
 
-  shift(before, after)
+  proof rounding_keeps_order(before, after)
+  proof rounding_keeps_order(after, before)
+  exact = shift(before, after)
+  is_rounded_away = exact is :seen_less | :seen_more and before.percent() == after.percent()
+  if is_rounded_away { :seen_as_often } else { exact }
+}
+
+proof fn rounding_keeps_order(low: Tally, high: Tally) {
+  claim if low.spotted * high.returned <= high.spotted * low.returned {
+    low.percent() is not some(lower) or high.percent() is not some(higher) or lower <= higher
+  }
+
+  if low.returned == 0 or high.returned == 0 { return }
+  if low.spotted * high.returned > high.spotted * low.returned { return }
+  lower = (200 * low.spotted + low.returned) / (2 * low.returned)
+  higher = (200 * high.spotted + high.returned) / (2 * high.returned)
+  prove (2 * lower - 1) * low.returned * high.returned <= 200 * low.spotted * high.returned
+  prove 200 * high.spotted * low.returned < (2 * higher + 1) * low.returned * high.returned
+  prove lower <= higher
 }
 
 fn of(spotted: Size, returned: Size) -> Tally { Tally { returned, spotted } }

@@ -64,10 +64,9 @@ view Verdict(before: Tally, after: Lighting, seats: List<SeatResult>) {
 
 fn headline(overall: Shift, was: Str, is_now: Str) -> Text {
   match overall {
-    :seen_less | :seen_more if was == is_now => "Sightings stayed at about {is_now}"
     :seen_less => "Sightings fell from {was} to {is_now}"
     :seen_more => "Sightings rose from {was} to {is_now}"
-    :seen_as_often => "Sightings stayed at {is_now}"
+    :seen_as_often => "Sightings stayed at about {is_now}"
     :never_seen => "Nobody was seen, before or after"
     :unreported_since => "No forms have come back since this change"
     :unreported_before => "No forms came back under the lighting before this change"
@@ -76,7 +75,7 @@ fn headline(overall: Shift, was: Str, is_now: Str) -> Text {
 }
 
 expect headline(:seen_more, "5%", "9%") == "Sightings rose from 5% to 9%"
-expect headline(:seen_less, "18%", "18%") == "Sightings stayed at about 18%"
+expect headline(:seen_as_often, "18%", "18%") == "Sightings stayed at about 18%"
 
 // The overall rate can move just because forms came from other seats, so this leaves those out.
 view SameSeats(seats: List<SeatResult>) {
