@@ -46,7 +46,7 @@ Of the figures, from the saved rows to the replies for a scene and for the overv
 - Choosing a change shows the first of those lightings that had it. The overview shows the one that's in force.
 
 Of how a tally is shown (share/tally.stet and site/src/rates.stet):
-- A tally with no forms has no rate, isn't colored as "Nobody seen", and is never called an improvement. A rate is within a point of the exact one, and is 0% or 100% only if that's exact.
+- A tally with no forms has no rate, isn't colored as "Nobody seen", and is never called an improvement. A comparison says exactly which side has no forms. A rate is within a point of the exact one, and is 0% or 100% only if that's exact.
 - The whole house's rate is called a fall or a rise exactly when its two percents show one.
 
 ## What's checked as it runs

@@ -48,8 +48,9 @@ pub fn shift(before: Tally, after: Tally) -> Shift {
   claim (result is :seen_more) == (has_both and rise > 0)
 
   // Silence never passes for good news.
-  claim if after.returned == 0 { result is :unreported_since | :unreported }
-  claim if result is :never_seen { has_both and before.spotted == 0 and after.spotted == 0 }
+  claim (result is :unreported_since | :unreported) == (after.returned == 0)
+  claim (result is :unreported_before | :unreported) == (before.returned == 0)
+  claim (result is :never_seen) == (has_both and before.spotted == 0 and after.spotted == 0)
 
   if after.returned == 0 {
     return if before.returned == 0 { :unreported } else { :unreported_since }
