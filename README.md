@@ -30,18 +30,18 @@ Of what every mutation may change, again including later ones (src/state.stet). 
 - The seating doesn't change while there's a show.
 - No production or scene is removed. Once a production exists, a scene is put in or cut only from that moment on, which makes no difference to a show that began earlier. A new production may come with a past, as the sample does.
 - Only a stage manager changes productions, shows and slips.
-- A lighting change is logged by a technician or a stage manager, in their own name, with the true time, naming no scene twice, and not yet withdrawn. After that it can only be withdrawn, once, by its author or a stage manager, in their own name.
+- A lighting change is logged by a technician or a stage manager, in their own name, with the true time, naming no scene twice, and not yet withdrawn. After that it can only be withdrawn, once, by a stage manager or by its author while they may still log one, in their own name.
 
 Of the audience's two calls (src/questionnaire.stet). These start from the code as `codes.parse` read it, and compare codes by their SHA-256.
 - A code opens its own seat's form, with the scenes of its own show. It does so whenever it's unused and the show has ended, and nothing else opens a form.
 - A form is accepted exactly when its code would open and it ticks only that show's scenes, once each. The ticks and notes are saved as they were sent, for that code's seat, and no other form changes.
 
 Of who sees what (src/main.stet, src/access.stet, src/roles.stet and src/privacy.stet):
-- Just one function hands out saved forms, and it answers exactly the technicians and stage managers, as do the reports. Just one hands out saved codes, and it refuses only technicians. Neither of the audience's calls can reach them. The store's rules also look inside a new form, only to say whether it may be saved.
+- Just one function hands out saved forms, and it answers exactly the technicians and stage managers, as do the reports. Just one hands out saved codes, and it refuses only technicians. The sheet of slips has each code beside its own seat. Neither of the audience's calls can reach them. The store's rules also look inside a new form, only to say whether it may be saved.
 - What a saved form says makes no difference to a reply or a refusal from either of the audience's calls, or from the queries for one production, its scenes, its shows and their slips. That a form has come back isn't hidden. The list of productions is only tested, and a call that's added later needs a proof of its own.
 
 Of the figures, from the saved rows to the replies for a scene and for the overview (src/sightings.stet, against the definitions in src/reckoning.stet):
-- Every seat is listed, and the overview has every scene that's in the running order. A seat's tally counts exactly the forms from that seat that were asked about the scene, at that production's shows that began under that lighting. Withdrawn changes and other scenes' changes make no difference.
+- Every seat is listed, with the production's own seating to draw it in, and the overview has every scene that's in the running order. A seat's tally counts exactly the forms from that seat that were asked about the scene, at that production's shows that began under that lighting. Withdrawn changes and other scenes' changes make no difference.
 - A scene's lightings are those that it was played under, oldest first and once each, and then the one that's in force. A seat's "before" is its tally under the one just before the chosen one, and is empty if there's none.
 - Choosing a change shows the first of those lightings that had it. The overview shows the one that's in force.
 

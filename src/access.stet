@@ -7,7 +7,7 @@ import ../share/seating { Seat }
 import ./codes
 import ./roles
 import ./roles { Action }
-import ./state { Form, LightingChange, Production, seat_of, Show, SlipKey, State }
+import ./state { Form, LightingChange, Production, seat_of, Show, slip_key, SlipKey, State }
 
 // The page asks for this too, so that it offers only what the server would allow.
 pub fn allowed(user: User) -> List<Action> {
@@ -71,9 +71,12 @@ pub fn show(db: State, user: User, id: Str, action: Action) -> Show {
 pub fn slip_codes(db: State, user: User, show_id: Str) -> List<(Seat, Text)> {
   // A technician who had the codes could fill in forms about their own work.
   claim succeeds == (roles.with_rank(user.role) is not :technician)
+  claim if succeeds {
+    every (seat, code) in result { db.is_code_of(slip_key(show_id, seat), code) }
+  }
 
   permit(user, :print_slips)
-  db.slips.all().under(show_id).map(row => (seat_of(row.key()), unwrapped(row.value())))
+  db.slips.all().under(show_id).to_list().map(((key, code)) => (seat_of(key), unwrapped(code)))
 }
 
 pub fn forms(db: State, user: User, show_id: Str) -> List<(Seat, Form)> {

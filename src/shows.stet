@@ -136,6 +136,15 @@ pub data Slip { seat: Seat, code: Text, is_used: Bool }
 pub data Sheet { title: Text, starts: Moment, slips: List<Slip> }
 
 export query slips(user: User, db: State, show_id: Text) -> Sheet {
+  // A code that's printed beside the wrong seat would put its sightings there.
+  claim if succeeds {
+    every slip in result.slips {
+      any code: Text {
+        db.is_code_of(slip_key(show_id, slip.seat), code) and slip.code == codes.printed(code)
+      }
+    }
+  }
+
   show = access.show(db, user, show_id, :print_slips)
   Sheet {
     title: access.production(db, user, show.production_id, :print_slips).title,

@@ -82,6 +82,8 @@ export query overview(user: User, db: State, now: Now, production_id: Text) -> O
     }
   }
 
+  claim if succeeds { db.productions.row(production_id)?.seating == result.seating }
+
   // No scene that's in the running order is left out.
   claim if succeeds {
     db.productions.row(production_id) is some(production) and every scene in production.scenes {
@@ -151,7 +153,8 @@ spec fn may_see(user: User) -> Bool { roles.with_rank(user.role) is :technician 
 
 spec fn is_report(subject: Subject, seating: Seating, lighting: Text, report: SceneReport) -> Bool {
   moments = report.lightings.map(it => it.period.moment)
-  subject.are_lightings(moments)
+  (report.scene.id, report.seating) == (subject.scene.id, seating)
+    and subject.are_lightings(moments)
     and subject.leads_to(lighting, moments, report.position)
     and are_results(subject, seating, moments, report.position, report.seats)
 }

@@ -259,6 +259,7 @@ pub State is saved_state.Stored {
       entry = was else return true
       entry.withdrawn_by is none
         and is_now == LightingChange { ..entry, withdrawn_by: tx.user_id }
+        and may(tx, :log_lighting)
         and (is_manager or entry.author_id == tx.user_id)
     })
 
@@ -430,6 +431,10 @@ pub fn opened(form: Private<Form>) -> Form {
 
 pub fn State.may_have_form(self, key: SlipKey, now: Moment) -> Bool {
   @slips.has(key) and @shows.get(key.0) is some(show) and show.ends <= now
+}
+
+pub spec fn State.is_code_of(self, key: SlipKey, code: Text) -> Bool {
+  @slips.row(key) is some(slip) and slip.read(private_rows.read_as(slip.owner)) == code
 }
 
 // Whether that slip's code is the one that was typed. Codes are compared by their fingerprints.

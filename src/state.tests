@@ -292,6 +292,7 @@ test "a change can only be withdrawn, by its author or a stage manager" {
   anns = LightingChange { ..change_by("ann"), withdrawn_by: "ann" }
   bos = LightingChange { ..change_by("bo"), withdrawn_by: "ann" }
   expect is_allowed(:technician, db => db.lighting.put(("faust", "anns"), anns))
+  expect not is_allowed(:front_of_house, db => db.lighting.put(("faust", "anns"), anns))
   expect is_allowed(:stage_manager, db => db.lighting.put(("faust", "bos"), bos))
   expect not is_allowed(:technician, db => db.lighting.put(("faust", "bos"), bos))
   expect not is_allowed(:stage_manager, db => db.lighting.put(("faust", "withdrawn"), anns))
