@@ -8,7 +8,7 @@ import ./main { play }
 import ./people { invited, technician, usher }
 import ./questionnaire { report, spotted_in }
 import ./scenes { add_faust, fish, moon }
-import ./shows { add_show, code_of }
+import ./shows { add_show, at, code_of, latest, march }
 import ./state { Sighting }
 import ./sightings
 import ./sample
@@ -64,13 +64,29 @@ fn set_up_crew(name: Str) -> Customer {
 test "only a stage manager can tell what someone's email address is" with scenarios {
   set_time_limit(5m)
   two_worlds.run(play, worlds => {
-    (boss, tom) = (manager(), technician())
+    (boss, tom, visitor) = (manager(), technician(), anonymous())
+    faust = add_faust(boss)
+    code = code_of(boss, add_show(boss, faust, 1), "A1")
+    wait(12h)
     _ = worlds.secretly_either(
       owner: boss,
-      outsiders: [tom, anonymous()],
+      outsiders: [copy tom, copy visitor],
       () => boss.post_call(Server.people.invite("Ann", "ann@example.com", :technician)),
       () => boss.post_call(Server.people.invite("Ann", "amy@example.com", :technician)),
     )
+
+    // It can't make up arguments for these.
+    for outsider in [tom, visitor] {
+      _ = outsider.post_call(Server.questionnaire.open(code))
+      _ = outsider.post_call(Server.questionnaire.send(code, []))
+      _ = outsider.post_call(
+        Server.lighting.add(faust, :every_scene, "Tubes", "", march(1), at(12))
+      )
+      _ = outsider.post_call(Server.sightings.of_scene(faust, fish, ""))
+      _ = outsider.post_call(Server.shows.schedule(faust, march(2), at(20)))
+      _ = outsider.post_call(Server.shows.move(latest(boss, faust), march(3), at(20)))
+      _ = outsider.post_call(Server.sample.load())
+    }
   })
 }
 

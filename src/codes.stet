@@ -52,3 +52,9 @@ test "a printed code reads back as itself, and the next one differs" (secret: [u
   expect parse(printed(code).lower_ascii()) == code
   expect maker.next() != code
 }
+
+// With a fixed secret, every slip would still get a code of its own, but anyone could list them.
+test "each maker starts from a secret of its own" {
+  var one = Maker(), another = Maker()
+  expect one.next() != another.next()
+}
