@@ -8,6 +8,12 @@ The brief doesn't settle these. Each says what the app does for now.
 - **Does a code ever expire?** No. A late form is still judged under the lighting of its own show.
 - **May technicians see the sightings?** Yes, since they have to know whether a change worked. They can't see the codes, so they can't fill in forms about their own work.
 - **Who hands out the slips?** A third role, front of house, who can print them and can't see any sighting.
+- **Should the codes stay readable after a show?** They do, for reprinting a lost slip. So front of house or a stage manager could return a form for every unused one, at any later time, and the rates would count them. Hiding the codes once a show has ended would narrow that.
+- **Should wrong codes be limited?** They aren't, since a whole audience may share the theater's Wi-Fi. With 100,000 unused codes, someone trying 5,000 a second would find about one a month, and could return that seat's form.
+- **Will the audience share a device, such as a tablet in the foyer?** The page assumes their own phones. A form that's left unsent stays on the screen for whoever comes next, and a reload loses its ticks. A shared device would need it to clear itself.
+- **May the crew take any name?** Yes, even someone else's, and the lighting log shows each author's name as it is today. It could keep the name that they had, or leave names to stage managers.
+- **May a scene be reworded after it has been played?** Yes, and its earlier forms stay with it. Nothing stops that from turning it into a different scene.
+- **Should the lighting log have a limit?** It has none, and every report reads all of it. A technician's script that logged tens of thousands of long entries would stop that production's reports, and withdrawing them wouldn't help.
 
 ## Rules that must always hold
 1. Each slip's code belongs to one seat at one show, and never moves to another.

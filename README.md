@@ -57,17 +57,17 @@ Every save is checked for these, and is refused if it breaks one:
 
 ## What's only tested
 `stet test --thorough --scripts` tests the rest:
-- How a typed code is read, and that every seat gets a slip.
+- How a typed code is read and a saved one is printed, that every seat gets a slip, and that codes come from a fresh secret.
 - The rest of a scene's report: each lighting's total for the whole house, its shows and changes, the notes, and where "Original lighting" leads. The totals, shows, notes and seats are compared with a model (src/season.tests) on generated seasons, with several seats, cut scenes, and withdrawn, planned and other scenes' changes, both directly and through the server.
-- What each screen sends and shows, against figures that were worked out by hand. That includes drawing each tally at its own seat.
+- What each screen sends and shows, against figures that were worked out by hand. That includes drawing each tally at its own seat, that only the Send button sends a form, and that a sent form leaves no sign on the device.
 - That a show can't be scheduled in the past, and that a time that's free isn't refused.
 - That each role is refused every call that it isn't listed for, which is all that covers inviting people and giving out roles, and that no reply to a visitor or to front of house depends on what a form says.
 - That each of the store's rules refuses a bad change.
 - Several people sending one code at once, a form that arrives as its show is canceled or moved, lost replies, screens that are out of date, crashes and restarts. The races run in only a few orders.
 
-By hand, a production with 700 shows and 52,000 forms took about 160 MB, and its reports came in under 30 ms.
+By hand, a production with 700 shows and 52,000 forms took about 160 MB, and its reports came in under 30 ms. One with 4,000 shows and 400,000 forms took 550 MB and about 0.3 s.
 
-A code has 50 random bits, and wrong guesses aren't limited. Anyone who can print the slips could fill in the unused ones. The Czech hasn't been read by a native speaker. It covers just the audience's page, so the build warns that the rest is untranslated.
+A code has 50 random bits. NOTES.md's open questions say what the rules still allow, such as guessing at codes, or filling in unused slips. The Czech hasn't been read by a native speaker. It covers just the audience's page, so the build warns that the rest is untranslated.
 
 ## The code
 - src/ is the server. state.stet has what's saved and its rules, access.stet and roles.stet say who may do what, and record.stet and judging.stet turn forms into figures. reckoning.stet, record_proof.stet and privacy.stet are only for proofs.
