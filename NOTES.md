@@ -3,17 +3,8 @@
 ## Open questions
 The brief doesn't settle these. Each says what the app does for now.
 
-- **Which lighting counts if it's changed during a show?** The lighting at curtain-up, for every scene. A change made in the interval counts from the next show.
-- **When is it too late to move or cancel a show?** It can be moved until it has ended, as for a late start, and canceled until a form is back. So a show that's put off and only corrected afterward needs new slips. Canceling one that was really played spoils its audience's codes.
-- **Does a code ever expire?** No. A late form is still judged under the lighting of its own show.
-- **May technicians see the sightings?** Yes, since they have to know whether a change worked. They can't see the codes, so they can't fill in forms about their own work.
-- **Who hands out the slips?** A third role, front of house, who can print them and can't see any sighting.
 - **Should the codes stay readable after a show?** They do, for reprinting a lost slip. So front of house or a stage manager could return a form for every unused one, at any later time, and the rates would count them. Hiding the codes once a show has ended would narrow that.
-- **Should wrong codes be limited?** They aren't, since a whole audience may share the theater's Wi-Fi. With 100,000 unused codes, someone trying 5,000 a second would find about one a month, and could return that seat's form.
-- **Will the audience share a device, such as a tablet in the foyer?** The page assumes their own phones. A form that's left unsent stays on the screen for whoever comes next, and a reload loses its ticks. A shared device would need it to clear itself.
 - **May the crew take any name?** Yes, even someone else's, and the lighting log shows each author's name as it is today. It could keep the name that they had, or leave names to stage managers.
-- **May a scene be reworded after it has been played?** Yes, and its earlier forms stay with it. Nothing stops that from turning it into a different scene.
-- **Should the lighting log have a limit?** It has none, and every report reads all of it. A technician's script that logged tens of thousands of long entries would stop that production's reports, and withdrawing them wouldn't help.
 
 ## Rules that must always hold
 1. Each slip's code belongs to one seat at one show, and never moves to another.
@@ -21,7 +12,7 @@ The brief doesn't settle these. Each says what the app does for now.
 3. Nobody returns a form before their show has ended.
 4. Visitors never see others' sightings. A used code only says that it's used, even to its holder, and a form that has been sent leaves no sign on the device of what it said.
 5. A seat's rate counts only the forms that were returned from it. A seat that nobody has reported from has no rate, and never passes for one from which nobody was seen.
-6. Each form is judged under the lighting in force at its show, whenever the form was returned and whenever the change was logged.
+6. Each form is judged under the lighting in force at its show's curtain-up, whenever the form was returned and whenever the change was logged.
 7. A show can't be moved once it has ended, or canceled once one of its forms is back, and a production's seating can't change while it has a show.
 8. A lighting change is logged in its author's name, with the true time of logging, and is never rewritten or removed. It can only be withdrawn.
 9. A scene is never removed, and its id never comes to mean another. Putting it in or cutting it makes no difference to a show that has begun.
@@ -40,16 +31,22 @@ The brief doesn't settle these. Each says what the app does for now.
 
 ## Other rules that you'd notice
 - Visitors have no accounts. The crew join by invitation only.
+- Technicians see the sightings and no codes, so they can't fill in forms about their own work. Front of house print the slips, and see no sightings.
 - Every date and time is Prague's, wherever the reader is.
 - Rows are lettered from the stage, and seats are numbered from the left as you face it. There can be 26 rows of 40, and a new production starts with the newest one's seating.
 - A show can't be scheduled for a time that has passed, to overlap another of its production, or before there are scenes.
 - A show ends when its production's running time is up. Changing that time affects the shows that haven't begun, and any that's moved afterward. A longer time is refused if it would run one show into the next.
-- A show that's moved keeps its codes, and a canceled one's stop working.
+- A show can be moved until it has ended, and canceled until a form is back. One that's moved keeps its codes, and a canceled one's stop working.
+- A code never expires.
+- Wrong codes aren't limited, since a whole audience may share the theater's Wi-Fi.
+- The audience use their own phones, so a form that's left unsent doesn't clear itself.
 - A code's case, spaces and dashes don't matter. O is read as 0, and I and L as 1.
 - A form asks about the scenes that were in the running order when its show began. A scene that's added, cut or brought back later makes no difference to it.
+- A scene may be reworded after it has been played, and its earlier forms stay with it.
 - A form with nothing ticked counts, as a report that nobody was seen. Each tick may have a note of up to 200 characters.
 - Only the Send button sends a form. Enter in a note or on a tick does nothing.
-- A lighting change applies to the scenes that it names, which may be cut, or to every scene. It may be logged late or ahead of time. One that takes effect exactly at curtain-up is in force for that show.
+- A lighting change applies to the scenes that it names, which may be cut, or to every scene. It may be logged late or ahead of time. One that takes effect exactly at curtain-up is in force for that show, and one that's made during a show counts from the next.
+- The lighting log has no limit on its number of entries.
 - The lighting form suggests the time now. Once a date or a time is entered, there or for a show, neither moves by itself.
 - Changes with no show between them are compared as one, since no audience saw them apart.
 - A comparison is between one lighting and the one just before it. It warns if either has under 20 forms. The house's rate only counts as changed if its whole percent has, but a seat's is compared exactly.

@@ -67,7 +67,17 @@ Every save is checked for these, and is refused if it breaks one:
 
 By hand, a production with 700 shows and 52,000 forms took about 160 MB, and its reports came in under 30 ms. One with 4,000 shows and 400,000 forms took 550 MB and about 0.3 s.
 
-A code has 50 random bits. NOTES.md's open questions say what the rules still allow, such as guessing at codes, or filling in unused slips. The Czech hasn't been read by a native speaker. It covers just the audience's page, so the build warns that the rest is untranslated.
+The Czech hasn't been read by a native speaker. It covers just the audience's page, so the build warns that the rest is untranslated.
+
+## Limits that the rules leave
+- **Codes don't expire,** so a form can arrive years late. It's still judged under its own show's lighting.
+- **Wrong codes aren't limited.** A code has 50 random bits. With 100,000 unused ones, someone trying 5,000 a second would find about one a month, and could return that seat's form.
+- **Roles only separate what the app shows.** A technician who is handed a slip can use it, and a stage manager sees both the sightings and the codes.
+- **Lighting counts at curtain-up.** After a change in the interval, that night's later scenes are still judged under the old lighting.
+- **A show can't be moved once it has ended,** so one that's put off and only corrected afterward needs new slips. Canceling one that was really played, before any form is back, spoils its audience's codes.
+- **The audience's page is for their own phones.** On a shared device, a form that's left unsent stays on the screen for whoever comes next. A reload loses its ticks.
+- **Rewording can turn a scene into a different one,** which then has the old one's forms.
+- **The lighting log has no limit,** and every report reads all of it. A script that logged tens of thousands of long entries would stop that production's reports, and withdrawing them wouldn't help.
 
 ## The code
 - src/ is the server. state.stet has what's saved and its rules, access.stet and roles.stet say who may do what, and record.stet and judging.stet turn forms into figures. reckoning.stet, record_proof.stet and privacy.stet are only for proofs.
