@@ -44,9 +44,10 @@ fn set_up_crew(name: Str) -> Customer {
   faust = add_faust(boss)
   day = if name == access_test.names[0] { 1 } else { 2 }
   (show, _) = (add_show(boss, faust, day), add_show(boss, faust, 20))
+  code = code_of(una, show, "A1")
   wait(24h)
-  _ = una.send(Server.questionnaire.open(code_of(boss, show, "A1")))
-  report(boss, show, "B1", [fish])
+  _ = una.send(Server.questionnaire.open(code))
+  report(show, "B1", [fish])
   _ = log_change(tom, faust, "Tubes for {name}", 1)
   Customer {
     people: [boss, copy tom, copy una],

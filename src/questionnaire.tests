@@ -7,7 +7,7 @@ import ./account { manager }
 import ./main { play }
 import ./productions { Details }
 import ./scenes { add_faust, clock, fish, moon }
-import ./shows { add_show, at, code_of, latest, march }
+import ./shows { add_show, at, code_of, latest, march, slip_at }
 import ./sightings
 
 with scenarios
@@ -17,8 +17,8 @@ pub fn spotted_in(scene_ids: [Int]) -> List<Sighting> {
 }
 
 // Returns the form from that seat, with those scenes ticked.
-pub fn report(boss: TestClient, show_id: Str, seat: Str, scene_ids: [Int]) {
-  anonymous().send(Server.questionnaire.send(code_of(boss, show_id, seat), spotted_in(scene_ids)))
+pub fn report(show_id: Str, seat: Str, scene_ids: [Int]) {
+  anonymous().send(Server.questionnaire.send(slip_at(show_id, seat), spotted_in(scene_ids)))
 }
 
 // Returns the code for B2 at a show of Faust that has ended.
@@ -40,12 +40,12 @@ test "a code opens the form for its own seat and show, once that has ended" {
     wait(10h + 59m)
     too_soon = "Enjoy the show first! That code works from 21:00 (1. 3. 2027)."
     expect anonymous().send(Server.questionnaire.open(code)) fails e and e.message == too_soon
-    expect report(boss, monday, "B2", []) fails e and e.message == too_soon
+    expect report(monday, "B2", []) fails e and e.message == too_soon
 
     wait(1m)
     form = anonymous().send(Server.questionnaire.open(code))
     expect form.seat.label() == "B2" and prague.describe(form.starts) == "20:00 on 1 March"
-    expect report(boss, tuesday, "B2", []) fails e and e.message.contains("21:00 (2. 3. 2027)")
+    expect report(tuesday, "B2", []) fails e and e.message.contains("21:00 (2. 3. 2027)")
   })
 }
 
@@ -58,8 +58,8 @@ test "a new running time applies to the shows that haven't begun" {
     longer =
       Edit.of(Details { title: "Faust", minutes: 60 }, Details { title: "Faust", minutes: 90 })
     _ = boss.send(Server.productions.change_details(faust, longer))
-    report(boss, monday, "A1", [])
-    expect report(boss, tuesday, "A1", []) fails e and e.message.contains("21:30 (2. 3. 2027)")
+    report(monday, "A1", [])
+    expect report(tuesday, "A1", []) fails e and e.message.contains("21:30 (2. 3. 2027)")
   })
 }
 
@@ -74,9 +74,9 @@ test "a show that's put off after it began takes the running time as it is now" 
     _ = boss.send(Server.productions.change_details(faust, longer))
     boss.send(Server.shows.move(latest(boss, faust), march(2), at(20)))
     wait(24h + 30m)
-    expect report(boss, show, "A1", []) fails e and e.message.contains("21:30 (2. 3. 2027)")
+    expect report(show, "A1", []) fails e and e.message.contains("21:30 (2. 3. 2027)")
     wait(1m)
-    report(boss, show, "A1", [])
+    report(show, "A1", [])
   })
 }
 
@@ -209,7 +209,7 @@ test "a canceled show's codes stop working, and a show with a form back stays as
       and e.message.starts_with("We don't know that code.")
 
     seen = latest(boss, faust)
-    report(boss, monday, "A1", [])
+    report(monday, "A1", [])
     for call in [Server.shows.cancel(seen), Server.shows.move(seen, march(9), at(20))] {
       expect boss.send(call) fails e and e.message.starts_with("Forms have come back")
     }
@@ -361,10 +361,10 @@ test "what's left on a shared device is the same, whatever the last visitor sent
     faust = add_faust(boss)
     (monday, tuesday) = (add_show(boss, faust, 1), add_show(boss, faust, 2))
     wait(48h)
-    next_code = code_of(boss, monday, "A1")
+    next_code = slip_at(monday, "A1")
     ticked: List<Text> = each(["Fish"], ["Moon", "Clock"], ["Fish", "Clock", "Moon"])
-    expect left_on_device(code_of(boss, monday, "B2"), ticked, next_code, "phone")
-      == left_on_device(code_of(boss, tuesday, "B2"), [], next_code, "tablet")
+    expect left_on_device(slip_at(monday, "B2"), ticked, next_code, "phone")
+      == left_on_device(slip_at(tuesday, "B2"), [], next_code, "tablet")
   })
 }
 
@@ -375,8 +375,8 @@ test "the crew watch the forms come back, and see which slips are used" with tes
     (monday, _) = (add_show(boss, faust, 1), add_show(boss, faust, 2))
     wait(11h)
     tab = boss.open_tab("/crew/{faust}/shows")
-    report(boss, monday, "A2", [])
-    report(boss, monday, "B3", [fish])
+    report(monday, "A2", [])
+    report(monday, "B3", [fish])
     wait(3s)
     expect tab.texts(css(".forms-back")) == ["0 of 5", "2 of 5"]
     expect tab.texts(css("tbody .status")) == ["Opens after the show", "Open"]

@@ -1,4 +1,5 @@
 import calls { Edit }
+import json { Json }
 import test_tabs { css, open_blank_tab }
 import server/scenarios { TestClient, wait }
 import ./account { manager, sign_in_by_form }
@@ -23,10 +24,21 @@ pub fn add_show(boss: TestClient, production_id: Str, day: Int) -> Text {
   boss.send(Server.shows.schedule(production_id, march(day), at(20)))
 }
 
+// Reads a code off the show's sheet, as that member of the crew.
 pub fn code_of(boss: TestClient, show_id: Str, label: Str) -> Text {
   sheet = boss.send(Server.shows.slips(show_id))
   (sheet.slips.first_where(slip => slip.seat.label() == label) else panic("no such seat")).code
 }
+
+// The code that whoever sat there took home. This reads the server's disk, so it needs no sheet.
+pub fn slip_at(show_id: Str, label: Str) -> Text {
+  key = "\"{show_id}\", {label[0] - 'A' + 1}, {label[1..]}"
+  row = scenarios.stored_rows("slips").first_where(it => it.key == key) else panic("no such seat")
+  codes.printed(json.try_decode<SavedSlip>(row.value)?.row else panic("that's a slip"))
+}
+
+data SavedSlip { row: Text, owner: Text }
+SavedSlip is Json
 
 pub fn latest(boss: TestClient, production_id: Str) -> Seen<Booking> {
   Seen.of(boss.send(Server.shows.list(production_id))[0].booking)
@@ -41,6 +53,7 @@ test "each seat at each show gets a code of its own" {
       boss.send(Server.shows.slips(monday)).slips + boss.send(Server.shows.slips(tuesday)).slips
     expect both[..5].map(slip => slip.seat.label()) == ["A1", "A2", "B1", "B2", "B3"]
     expect Set.of(both.map(slip => slip.code)).size == 10
+    expect both[..5].all(slip => slip.code == slip_at(monday, slip.seat.label()))
   })
 }
 

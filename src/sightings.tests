@@ -9,7 +9,7 @@ import ./questionnaire { report }
 import ./scene { Wording }
 import ./scenes { add_faust, clock, fish, moon }
 import ./season { busy_season, Expected, Season, seats, today }
-import ./shows { add_show, at, code_of, latest, march }
+import ./shows { add_show, at, code_of, latest, march, slip_at }
 import ./state { Sighting }
 
 with scenarios
@@ -27,21 +27,19 @@ pub fn play_faust(boss: TestClient) -> Text {
   faust = add_faust(boss)
   shows = [1, 2, 3, 4].map(day => add_show(boss, faust, day))
   wait(96h)
-  for (day, seat) in [(1, "A1"), (2, "A1"), (3, "B1")] {
-    report(boss, shows[day - 1], seat, [fish])
-  }
+  for (day, seat) in [(1, "A1"), (2, "A1"), (3, "B1")] { report(shows[day - 1], seat, [fish]) }
 
   for (day, seat) in [(3, "A1"), (1, "B1"), (2, "B1"), (3, "B2")] {
-    report(boss, shows[day - 1], seat, [])
+    report(shows[day - 1], seat, [])
   }
 
-  report(boss, shows[3], "B2", [moon])
+  report(shows[3], "B2", [moon])
   _ = log_change(boss, faust, "Drape", 3)
 
   // These come in after the change was logged, though the first is about a show before it.
   for (day, seat, note) in [(1, "A2", "A glove"), (4, "A1", "A hood")] {
     sightings: List<Sighting> = [Sighting { scene_id: fish, note }]
-    anonymous().send(Server.questionnaire.send(code_of(boss, shows[day - 1], seat), sightings))
+    anonymous().send(Server.questionnaire.send(slip_at(shows[day - 1], seat), sightings))
   }
 
   faust
@@ -82,7 +80,7 @@ test "a show that has been played can't be moved to where its forms get another 
     _ = log_change(boss, faust, "Drape", 2)
     moving = boss.post_call(Server.shows.move(latest(boss, faust), march(3), at(20)))
     wait(48h)
-    report(boss, monday, "A1", [fish])
+    report(monday, "A1", [fish])
     expect totals(boss, faust, fish) == ["1 of 1", "0 of 0"]
     expect moving.contains("That show has ended")
   })
@@ -144,19 +142,19 @@ fn play_season(boss: TestClient, season: Season, decoy: Season) -> (Text, List<T
   }
 
   logs = plays.map(((it, id, show_ids)) => {
-    return_forms(boss, it, show_ids)
+    return_forms(it, show_ids)
     log_changes(boss, it, id)
   })
 
   (plays[0].1, logs[0])
 }
 
-fn return_forms(boss: TestClient, season: Season, show_ids: [Text]) {
+fn return_forms(season: Season, show_ids: [Text]) {
   for index, show in season.shows {
     if show.day > today { continue }
     for place, answer in show.answers {
       ticks = season.ticks(show.day, answer else continue)
-      code = code_of(boss, show_ids[index], seats[place].label())
+      code = slip_at(show_ids[index], seats[place].label())
       anonymous().send(Server.questionnaire.send(code, ticks))
     }
   }
@@ -327,7 +325,7 @@ test "an open diagram follows a visitor's form, and a technician's change" with 
     wait(27h)
     tab = boss.open_tab("/crew/{faust}/scenes/{fish}")
     expect seat_texts(tab, ".house") == ["?", "?", "?", "?", "?"]
-    report(boss, show, "B3", [fish])
+    report(show, "B3", [fish])
     wait(3s)
     expect seat_texts(tab, ".house") == ["?", "?", "?", "?", "100% 1/1"]
     _ = log_change(tom, faust, "Drape", 2)
@@ -447,7 +445,7 @@ test "the overview claims no improvement that the comparison doesn't" with test_
     for (first_show, forms) in [(0, 12), (3, 13)] {
       for form in 0..forms {
         seat = ["A1", "A2", "B1", "B2", "B3"][form % 5]
-        report(boss, shows[first_show + form / 5], seat, if form == 0 { [fish] } else { [] })
+        report(shows[first_show + form / 5], seat, if form == 0 { [fish] } else { [] })
       }
     }
 
