@@ -1,7 +1,7 @@
 import calls { Edit }
 import json { Json }
 import test_tabs { css, open_blank_tab }
-import server/scenarios { TestClient, wait }
+import server/scenarios { anonymous, TestClient, wait }
 import ./account { manager, sign_in_by_form }
 import ./main { play }
 import ./people { technician, usher }
@@ -64,6 +64,29 @@ test "front of house can read the codes, and a technician can't" {
     expect code_of(usher(), show, "B2") == code_of(boss, show, "B2")
     expect technician().send(Server.shows.slips(show)) fails e
       and e.message == "Only front of house and stage managers can see the slips' codes."
+  })
+}
+
+pub const show_has_ended = "That show has ended, so its slips can no longer be printed."
+
+test "a show's sheet is given until it ends, and its printed slips work from then on" {
+  play(() => {
+    (boss, una) = (manager(), usher())
+    show = add_show(boss, add_faust(boss), 1)
+    wait(10h + 59m)
+    expect una.send(Server.shows.slips(show)).slips.size == 5
+    code = code_of(una, show, "A1")
+    expect anonymous().send(Server.questionnaire.open(code)) fails e
+      and e.message.starts_with("Enjoy the show first!")
+
+    wait(1m)
+    for member in [una, boss] {
+      expect member.send(Server.shows.slips(show)) fails e and e.message == show_has_ended
+    }
+
+    expect anonymous().send(Server.questionnaire.open(code)).seat.label() == "A1"
+    anonymous().send(Server.questionnaire.send(code, []))
+    expect una.send(Server.shows.slips(show)) fails e and e.message == show_has_ended
   })
 }
 
