@@ -1,7 +1,7 @@
 // Who may see and do what. Queries and mutations get their rows from these functions, and don't
 // test the user themselves.
 import calls
-import server/backend { User }
+import server/backend { Now, User }
 import server/private_rows { Private }
 import ../share/seating { Seat }
 import ./codes
@@ -68,7 +68,12 @@ pub fn show(db: State, user: User, id: Str, action: Action) -> Show {
   db.shows.get(id) else fail calls.not_found("That show has been canceled.")
 }
 
-pub fn slip_codes(db: State, user: User, show_id: Str) -> List<(Seat, Text)> {
+pub fn slip_codes(db: State, user: User, now: Now, show_id: Str) -> List<(Seat, Text)> {
+  // Whoever was given a code that works could answer for the person who sat there.
+  claim if succeeds {
+    every (seat, _) in result { not db.may_have_form(slip_key(show_id, seat), now) }
+  }
+
   // A technician who had the codes could fill in forms about their own work.
   claim succeeds == (roles.with_rank(user.role) is not :technician)
   claim if succeeds {

@@ -135,7 +135,12 @@ export mutation cancel(user: User, edit db: State, seen: Seen<Booking>) {
 pub data Slip { seat: Seat, code: Text, is_used: Bool }
 pub data Sheet { title: Text, starts: Moment, slips: List<Slip> }
 
-export query slips(user: User, db: State, show_id: Text) -> Sheet {
+export query slips(user: User, db: State, now: Now, show_id: Text) -> Sheet {
+  // None of its codes works yet.
+  claim if succeeds {
+    every slip in result.slips { not db.may_have_form(slip_key(show_id, slip.seat), now) }
+  }
+
   // A code that's printed beside the wrong seat would put its sightings there.
   claim if succeeds {
     every slip in result.slips {
@@ -149,7 +154,7 @@ export query slips(user: User, db: State, show_id: Text) -> Sheet {
   Sheet {
     title: access.production(db, user, show.production_id, :print_slips).title,
     starts: show.starts,
-    slips: access.slip_codes(db, user, show_id).map(((seat, code)) => Slip {
+    slips: access.slip_codes(db, user, now, show_id).map(((seat, code)) => Slip {
       seat,
       code: codes.printed(code),
       is_used: db.forms.has(slip_key(show_id, seat)),

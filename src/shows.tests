@@ -181,6 +181,39 @@ fn after_noon(halves: HalfHours) -> time.TimeOfDay {
   at(12 + halves / 2, minute: 30 * (halves % 2))
 }
 
+type Evening = wait_for(HalfHours) | move_to(HalfHours) | run_for(HalfHours)
+
+test "whatever is done to a show's times, its sheet is given just until its codes first work" (
+  steps: List<Evening>,
+) {
+  set_time_limit(2m)
+  play(() => {
+    (boss, una) = (manager(), usher())
+    faust = add_faust(boss)
+    show = boss.send(Server.shows.schedule(faust, march(1), at(12)))
+    code = code_of(una, show, "A1")
+    var has_worked = false
+    wait(90m)
+    for step in steps {
+      match step {
+        :wait_for(halves) => wait(30m * halves)
+        :move_to(start) => {
+          _ = boss.post_call(Server.shows.move(latest(boss, faust), march(1), after_noon(start)))
+        }
+        :run_for(halves) => set_minutes(boss, faust, 30 * halves)
+      }
+
+      if anonymous().post_call(Server.questionnaire.open(code)).status() == 200 {
+        has_worked = true
+      }
+
+      for member in [boss, una] {
+        expect member.post_call(Server.shows.slips(show)).contains(code) == not has_worked
+      }
+    }
+  })
+}
+
 test "a show that's moved keeps its codes, and can't be canceled from a screen that's behind" {
   play(() => {
     boss = manager()

@@ -204,6 +204,16 @@ pub State is saved_state.Stored {
     kept_curtains = tx.keeps_rule("a show keeps its curtain-up once its codes work", played_stays)
     proved require kept_curtains
 
+    // Otherwise its codes, which have worked, would be back on its sheet.
+    stays_ended = shows.all_changes(before.shows, (_, was, is_now) => {
+      earlier = was else return true
+      later = is_now else return true
+      tx.now < earlier.starts or tx.now < earlier.ends or later.ends <= tx.now
+    })
+
+    kept_ended = tx.keeps_rule("a show that has ended stays ended", stays_ended)
+    proved require kept_ended
+
     // This isn't an invariant, since an earlier release may have saved shows that overlap.
     takes_free_time = shows.all_changes(before.shows, (id, was, is_now) => {
       show = is_now else return true

@@ -247,6 +247,16 @@ test "a show keeps its curtain-up once its codes work" {
   expect is_allowed(:stage_manager, db => db.shows.remove("just over"))
 }
 
+test "a show that has ended stays ended" {
+  id = each("just over", "playing")
+  broken = broken_rule(:stage_manager, db => {
+    starts = db.shows.get(id)?.starts else panic("it's there")
+    db.shows.put(id, Show { ..show_at(starts), ends: Moment.epoch() + 1ms })
+  })
+
+  expect (broken == "a show that has ended stays ended") == (id == "just over")
+}
+
 test "a show only takes time that its production has free" {
   rule = "a show only takes time that its production has free"
   id = each("playing", "new")
