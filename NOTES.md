@@ -3,7 +3,6 @@
 ## Open questions
 The brief doesn't settle these. Each says what the app does for now.
 
-- **Should the codes stay readable after a show?** They do, for reprinting a lost slip. So front of house or a stage manager could return a form for every unused one, at any later time, and the rates would count them. Hiding the codes once a show has ended would narrow that.
 - **May the crew take any name?** Yes, even someone else's, and the lighting log shows each author's name as it is today. It could keep the name that they had, or leave names to stage managers.
 
 ## Rules that must always hold
@@ -16,13 +15,14 @@ The brief doesn't settle these. Each says what the app does for now.
 7. A show can't be moved once it has ended, or canceled once one of its forms is back, and a production's seating can't change while it has a show.
 8. A lighting change is logged in its author's name, with the true time of logging, and is never rewritten or removed. It can only be withdrawn.
 9. A scene is never removed, and its id never comes to mean another. Putting it in or cutting it makes no difference to a show that has begun.
-10. People do only what this table allows.
+10. The app never gives out a code that already works. From the moment that a show ends, no screen or reply has any of its codes, for any role.
+11. People do only what this table allows.
 
 | | Visitor | Front of house | Technician | Stage manager |
 |-|-|-|-|-|
 | Return the form for a code that they hold | yes | yes | yes | yes |
 | See the productions, the shows and how many forms are back | | yes | yes | yes |
-| See and print the slips' codes | | yes | | yes |
+| See and print a show's codes, until it ends | | yes | | yes |
 | See sightings, diagrams and the lighting log | | | yes | yes |
 | Log a lighting change, and withdraw their own | | | yes | yes |
 | Withdraw someone else's change | | | | yes |
@@ -37,7 +37,8 @@ The brief doesn't settle these. Each says what the app does for now.
 - A show can't be scheduled for a time that has passed, to overlap another of its production, or before there are scenes.
 - A show ends when its production's running time is up. Changing that time affects the shows that haven't begun, and any that's moved afterward. A longer time is refused if it would run one show into the next.
 - A show can be moved until it has ended, and canceled until a form is back. One that's moved keeps its codes, and a canceled one's stop working.
-- A code never expires.
+- A code never expires. A printed slip goes on working after its sheet is gone, and one that's lost after the show isn't replaced.
+- The list of shows offers no slips for a show that has ended, and still counts its forms. A sheet that was left open loses its codes within a minute.
 - Wrong codes aren't limited, since a whole audience may share the theater's Wi-Fi.
 - The audience use their own phones, so a form that's left unsent doesn't clear itself.
 - A code's case, spaces and dashes don't matter. O is read as 0, and I and L as 1.

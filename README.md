@@ -5,7 +5,7 @@ An audience questionnaire for a black light theater in Prague, which shows from 
 - **The audience** open `/`, enter the code on their program slip, and tick the scenes in which they spotted someone. They need no account, and the page is in English and Czech.
 - **Stage managers** sign in at `/crew`. They set up each production's scenes, seating and shows, and see a seating diagram for each scene.
 - **Technicians** log lighting changes, and compare sightings before and after each, seat by seat. Seats that nobody has reported from are marked.
-- **Front of house** print the slips.
+- **Front of house** print the slips, which they can do until the show ends.
 
 NOTES.md has the rules, and who may do what.
 
@@ -26,7 +26,7 @@ Of what every mutation may change, again including later ones (src/state.stet). 
 - A slip keeps its code until its show is canceled, and a show that has slips stays with its production.
 - A slip has at most one form, which is saved only after its show has ended, and is never changed or removed. It asks about exactly the scenes that were in the running order at curtain-up, and ticks only those, once each. The sample's made-up forms are checked for that as they're loaded.
 - A show is saved with its production's running time, and a new running time reaches the shows that are still to come.
-- A show keeps its curtain-up once it has ended, and isn't changed or canceled once a form is back.
+- A show that has ended stays ended and keeps its curtain-up. A show isn't changed or canceled once a form is back.
 - The seating doesn't change while there's a show.
 - No production or scene is removed. Once a production exists, a scene is put in or cut only from that moment on, which makes no difference to a show that began earlier. A new production may come with a past, as the sample does.
 - Only a stage manager changes productions, shows and slips.
@@ -37,7 +37,9 @@ Of the audience's two calls (src/questionnaire.stet). These start from the code 
 - A form is accepted exactly when its code would open and it ticks only that show's scenes, once each. The ticks and notes are saved as they were sent, for that code's seat, and no other form changes.
 
 Of who sees what (src/main.stet, src/access.stet, src/roles.stet and src/privacy.stet):
-- Just one function hands out saved forms, and it answers exactly the technicians and stage managers, as do the reports. Just one hands out saved codes, and it refuses only technicians. The sheet of slips has each code beside its own seat. Neither of the audience's calls can reach them. The store's rules also look inside a new form, only to say whether it may be saved.
+- Just one function hands out saved forms, and it answers exactly the technicians and stage managers, as do the reports. The store's rules also look inside a new form, only to say whether it may be saved.
+- Just one function hands out saved codes. It answers exactly front of house and stage managers, until that show ends, so none of its codes works yet. The sheet of slips has each code beside its own seat, and none that works.
+- Neither of the audience's calls can reach those two functions.
 - What a saved form says makes no difference to a reply or a refusal from either of the audience's calls, or from the queries for one production, its scenes, its shows and their slips. That a form has come back isn't hidden. The list of productions is only tested, and a call that's added later needs a proof of its own.
 
 Of the figures, from the saved rows to the replies for a scene and for the overview (src/sightings.stet, against the definitions in src/reckoning.stet):
@@ -70,6 +72,7 @@ By hand, a production with 700 shows and 52,000 forms took about 160 MB, and its
 The Czech hasn't been read by a native speaker. It covers just the audience's page, so the build warns that the rest is untranslated.
 
 ## Limits that the rules leave
+- **Whoever kept a printed slip can still use it,** and that includes the crew. So can someone who copied the sheet before the show ended. A slip that's lost after the show isn't replaced.
 - **Codes don't expire,** so a form can arrive years late. It's still judged under its own show's lighting.
 - **Wrong codes aren't limited.** A code has 50 random bits. With 100,000 unused ones, someone trying 5,000 a second would find about one a month, and could return that seat's form.
 - **Roles only separate what the app shows.** A technician who is handed a slip can use it, and a stage manager sees both the sightings and the codes.

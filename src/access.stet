@@ -75,12 +75,18 @@ pub fn slip_codes(db: State, user: User, now: Now, show_id: Str) -> List<(Seat, 
   }
 
   // A technician who had the codes could fill in forms about their own work.
-  claim succeeds == (roles.with_rank(user.role) is not :technician)
+  claim succeeds
+    == (roles.with_rank(user.role) is not :technician
+      and db.shows.row(show_id) is some(saved)
+      and now < saved.ends)
   claim if succeeds {
     every (seat, code) in result { db.is_code_of(slip_key(show_id, seat), code) }
   }
 
-  permit(user, :print_slips)
+  if show(db, user, show_id, :print_slips).ends <= now {
+    fail calls.forbidden("That show has ended, so its slips can no longer be printed.")
+  }
+
   db.slips.all().under(show_id).to_list().map(((key, code)) => (seat_of(key), unwrapped(code)))
 }
 

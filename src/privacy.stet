@@ -82,7 +82,8 @@ pub fn by_shows(secret: Secret, db: State, user: User, now: Now, id: Text) -> Pr
   is_kept(secret, db, rows => shows.list(user, rows, now, id))
 }
 
-pub fn by_slips(secret: Secret, db: State, user: User, now: Now, id: Text) -> ProofOnly<Bool> fails nothing {
+pub fn by_slips(secret: Secret, db: State, user: User, now: Now, id: Text) -> ProofOnly<Bool>
+    fails nothing {
   claim result
 
   is_kept(secret, db, rows => shows.slips(user, rows, now, id))

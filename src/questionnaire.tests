@@ -368,7 +368,8 @@ test "what's left on a shared device is the same, whatever the last visitor sent
   })
 }
 
-test "the crew watch the forms come back, and see which slips are used" with test_tabs {
+test "the crew watch the forms come back, and are offered only the slips of shows to come"
+    with test_tabs {
   play(() => {
     boss = manager()
     faust = add_faust(boss)
@@ -381,7 +382,7 @@ test "the crew watch the forms come back, and see which slips are used" with tes
     expect tab.texts(css(".forms-back")) == ["0 of 5", "2 of 5"]
     expect tab.texts(css("tbody .status")) == ["Opens after the show", "Open"]
     expect tab.is_disabled("Change Mon 1 Mar 2027, 20:00")
-    tab.click("Slips for Mon 1 Mar 2027, 20:00")
-    expect tab.texts(css(".used strong")) == ["A2", "B3"]
+    expect not tab.is_visible("Slips for Mon 1 Mar 2027, 20:00")
+    expect tab.is_visible("Slips for Tue 2 Mar 2027, 20:00")
   })
 }

@@ -132,7 +132,7 @@ export mutation cancel(user: User, edit db: State, seen: Seen<Booking>) {
   db.shows.remove(seen.value.id)
 }
 
-pub data Slip { seat: Seat, code: Text, is_used: Bool }
+pub data Slip { seat: Seat, code: Text }
 pub data Sheet { title: Text, starts: Moment, slips: List<Slip> }
 
 export query slips(user: User, db: State, now: Now, show_id: Text) -> Sheet {
@@ -154,10 +154,7 @@ export query slips(user: User, db: State, now: Now, show_id: Text) -> Sheet {
   Sheet {
     title: access.production(db, user, show.production_id, :print_slips).title,
     starts: show.starts,
-    slips: access.slip_codes(db, user, now, show_id).map(((seat, code)) => Slip {
-      seat,
-      code: codes.printed(code),
-      is_used: db.forms.has(slip_key(show_id, seat)),
-    }),
+    slips: access.slip_codes(db, user, now, show_id)
+      .map(((seat, code)) => Slip { seat, code: codes.printed(code) }),
   }
 }

@@ -69,11 +69,15 @@ test "front of house can read the codes, and a technician can't" {
 
 pub const show_has_ended = "That show has ended, so its slips can no longer be printed."
 
-test "a show's sheet is given until it ends, and its printed slips work from then on" {
+test "a show's sheet is given until it ends, and its printed slips work from then on"
+    with test_tabs {
   play(() => {
     (boss, una) = (manager(), usher())
-    show = add_show(boss, add_faust(boss), 1)
+    faust = add_faust(boss)
+    (show, _) = (add_show(boss, faust, 1), add_show(boss, faust, 2))
     wait(10h + 59m)
+    tab = una.open_tab("/crew/{faust}/shows")
+    expect tab.is_visible("Slips for Mon 1 Mar 2027, 20:00")
     expect una.send(Server.shows.slips(show)).slips.size == 5
     code = code_of(una, show, "A1")
     expect anonymous().send(Server.questionnaire.open(code)) fails e
@@ -86,6 +90,25 @@ test "a show's sheet is given until it ends, and its printed slips work from the
 
     expect anonymous().send(Server.questionnaire.open(code)).seat.label() == "A1"
     anonymous().send(Server.questionnaire.send(code, []))
+    expect una.send(Server.shows.slips(show)) fails e and e.message == show_has_ended
+    wait(3s)
+    expect tab.texts(css(".forms-back")) == ["0 of 5", "1 of 5"]
+    expect not tab.is_visible("Slips for Mon 1 Mar 2027, 20:00")
+    expect tab.is_visible("Slips for Tue 2 Mar 2027, 20:00")
+  })
+}
+
+test "a show that's put off keeps its sheet until its new end" {
+  play(() => {
+    (boss, una) = (manager(), usher())
+    faust = add_faust(boss)
+    show = add_show(boss, faust, 1)
+    wait(10h + 30m)
+    printed = una.send(Server.shows.slips(show)).slips
+    boss.send(Server.shows.move(latest(boss, faust), march(1), at(22)))
+    wait(1h)
+    expect una.send(Server.shows.slips(show)).slips == printed
+    wait(90m)
     expect una.send(Server.shows.slips(show)) fails e and e.message == show_has_ended
   })
 }
@@ -319,5 +342,19 @@ test "front of house print each seat's code on its slip, and can't change the sh
     expect not technician()
       .open_tab("/crew/{faust}/shows")
       .is_visible("Slips for Mon 1 Mar 2027, 20:00")
+  })
+}
+
+test "a sheet that's left open loses its codes when the show ends" with test_tabs {
+  play(() => {
+    boss = manager()
+    faust = add_faust(boss)
+    (show, una) = (add_show(boss, faust, 1), usher())
+    wait(10h + 30m)
+    tab = una.open_tab("/crew/{faust}/shows/{show}")
+    wait(29m)
+    expect tab.count(css(".slips code")) == 5
+    wait(2m)
+    expect not tab.screen().contains(slip_at(show, "A1")) and tab.is_visible(show_has_ended)
   })
 }

@@ -41,7 +41,9 @@ view ShowsScreen(production_id: Text) at "/crew/{production_id}/shows" in InProd
   <header>
     <hgroup>
       <h2>"Shows"</h2>
-      <p>"Each seat gets a slip with its own code, which works once the show has ended."</p>
+      <p>
+        "Each seat gets a slip with its own code. Once the show has ended, the code works and can no longer be printed."
+      </p>
     </hgroup>
     if @me.allowed.has(:manage) {
       <button class="primary" on.click={@is_scheduling = true}>
@@ -101,7 +103,7 @@ view ShowActions(production_id: Text, row: Row, me: account.Me) {
   }
 
   <div class="row show-actions">
-    if me.allowed.has(:print_slips) {
+    if me.allowed.has(:print_slips) and row.stage is not :over {
       <a
         class="button small"
         href="/crew/{production_id}/shows/{row.id}"

@@ -34,7 +34,7 @@ view SlipsScreen(
 }
 
 view PrintedSlip(sheet: Sheet, slip: Slip, address: Str) {
-  <li class.used={slip.is_used}>
+  <li>
     <header>
       <div><b>{sheet.title}</b><small>{day_and_time(sheet.starts)}</small></div>
       <strong>{slip.seat.label()}</strong>
@@ -42,6 +42,6 @@ view PrintedSlip(sheet: Sheet, slip: Slip, address: Str) {
     <p>"Did you spot anyone in the dark? Tell us after the show."</p>
     <p lang="cs">"Zahlédli jste někoho ve tmě? Dejte nám po představení vědět."</p>
     <address>{address}</address>
-    if slip.is_used { <code><s>{slip.code}</s> " used"</code> } else { <code>{slip.code}</code> }
+    <code>{slip.code}</code>
   </li>
 }

@@ -18,8 +18,6 @@
   break-inside: avoid;
   overflow-wrap: anywhere;
 }
-.slips .used > * { opacity: 0.45 }
-.slips .used code { letter-spacing: 0 }
 .slips header { display: flex; justify-content: space-between; gap: 2mm }
 .slips header b { display: block; font: 600 11pt var(--font-heading) }
 .slips header strong { font-size: 18pt; line-height: 1; white-space: nowrap }
