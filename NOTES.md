@@ -15,7 +15,7 @@ The brief doesn't settle these. Each says what the app does for now.
 7. A show can't be moved once it has ended, or canceled once one of its forms is back, and a production's seating can't change while it has a show.
 8. A lighting change is logged in its author's name, with the true time of logging, and is never rewritten or removed. It can only be withdrawn.
 9. A scene is never removed, and its id never comes to mean another. Putting it in or cutting it makes no difference to a show that has begun.
-10. The app never gives out a code that already works. From the moment that a show ends, no screen or reply has any of its codes, for any role.
+10. Apart from the sample's three, which are in README.md, the app never gives out a code that already works. From the moment that a show ends, no screen or reply has any of its codes, for any role.
 11. People do only what this table allows.
 
 | | Visitor | Front of house | Technician | Stage manager |

@@ -13,7 +13,9 @@ NOTES.md has the rules, and who may do what.
 
     ADMIN_EMAIL=you@example.com ADMIN_PASSWORD=a-long-password stet run --watch
 
-That needs Node 22.15 or later. Open http://127.0.0.1:8081/crew, sign in, and press "Load a sample production". To try the audience's side, take an unused code from last night's slips, under Shows. Invite the others under Crew, and `stet run` prints their mail.
+That needs Node 22.15 or later. Open http://127.0.0.1:8081/crew, sign in, and press "Load a sample production". Invite the others under Crew, and `stet run` prints their mail.
+
+To try the audience's side, load the sample, open http://127.0.0.1:8081/ and enter `SAMPLE-0001`, `SAMPLE-0002` or `SAMPLE-0003`. They're the codes for seats G1, G2 and G12 at the sample's show on the night before it was loaded, and each works once. They're the same in every copy of the app, so anyone who has read this can use them.
 
 ## What's proved
 `stet prove --thorough` proves these. The proofs take Stet's store on trust, and don't say that a call never panics.
@@ -59,7 +61,7 @@ Every save is checked for these, and is refused if it breaks one:
 
 ## What's only tested
 `stet test --thorough --scripts` tests the rest:
-- How a typed code is read and a saved one is printed, that every seat gets a slip, and that codes come from a fresh secret.
+- How a typed code is read and a saved one is printed, that every seat gets a slip, and that codes come from a fresh secret, apart from the sample's three.
 - The rest of a scene's report: each lighting's total for the whole house, its shows and changes, the notes, and where "Original lighting" leads. The totals, shows, notes and seats are compared with a model (src/season.tests) on generated seasons, with several seats, cut scenes, and withdrawn, planned and other scenes' changes, both directly and through the server.
 - What each screen sends and shows, against figures that were worked out by hand. That includes drawing each tally at its own seat, that only the Send button sends a form, and that a sent form leaves no sign on the device.
 - That a show can't be scheduled in the past, and that a time that's free isn't refused.

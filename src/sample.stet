@@ -8,7 +8,9 @@ import ../share/seating { Seat }
 import ./access
 import ./codes
 import ./prague
-import ./sample_story { house, SampleChange, SampleScene, show_days, turnout, visibility }
+import ./sample_story {
+  house, SampleChange, SampleScene, show_days, trial_day, trial_slips, turnout, visibility,
+}
 import ./scene { Scene, Switch, Wording }
 import ./shows
 import ./state { Form, LightingChange, Production, Show, Sighting, slip_key, SlipKey, State }
@@ -50,8 +52,13 @@ fn add_shows(edit db: State, production_id: Str, now: Moment, take maker: codes.
 
     starts = on_day(now, day, hour: 20)
     show = Show { production_id, starts, ends: starts + 1m * minutes }
-    shows.add_with_slips(edit db, show_id(production_id, day), show, edit maker)
+    chosen = if day == trial_day { trial_codes() } else { Map() }
+    shows.add_with_slips(edit db, show_id(production_id, day), show, edit maker, chosen)
   }
+}
+
+fn trial_codes() -> Map<Seat, Text> {
+  Map.of(trial_slips, ((seat, typed)) => (seat, codes.parse(typed) else panic("that's a code")))
 }
 
 // This leaves out the forms for shows that are still to come.

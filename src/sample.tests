@@ -1,11 +1,11 @@
-import test_tabs { css }
+import test_tabs { css, open_tab }
 import server/scenarios { anonymous }
 import ./account { manager }
 import ./main { play }
 import ./people { technician, usher }
 import ./productions
 import ./questionnaire
-import ./shows { show_has_ended, slip_at }
+import ./shows { show_has_ended }
 
 with scenarios
 
@@ -34,8 +34,30 @@ test "a stage manager loads the sample once, and only its shows to come have a s
           and e.message == show_has_ended
       }
     }
+  })
+}
 
-    unused = slip_at(listed[2].booking.id, "G1")
-    expect anonymous().send(Server.questionnaire.open(unused)).questions.size == 6
+test "each code in README.md adds one form to the sample's last show" with test_tabs {
+  set_time_limit(2m)
+  play(() => {
+    boss = manager()
+    expect anonymous().send(Server.questionnaire.open("SAMPLE-0001")) fails e
+      and e.message.starts_with("We don't know that code.")
+
+    id = boss.send(Server.sample.load())
+    var forms = boss.send(Server.shows.list(id)).map(show => show.forms)
+    tab = open_tab("/")
+    for (code, seat) in [("SAMPLE-0001", "G1"), ("SAMPLE-0002", "G2"), ("SAMPLE-0003", "G12")] {
+      tab.type("The code on your program slip", code)
+      tab.click("Continue")
+      expect tab.is_visible("Sun 28 Feb 2027, 20:00") and tab.count(css(".ticks b")) == 6
+      tab.click("Send: I saw nobody")
+      expect tab.is_visible("Thank you, seat {seat}")
+      forms[2] += 1
+      expect boss.send(Server.shows.list(id)).map(show => show.forms) == forms
+      tab.click("Enter another slip's code")
+    }
+
+    expect scenarios.stored_rows("slips").count(row => row.value.contains("SAMP1E")) == 3
   })
 }

@@ -9,6 +9,16 @@ pub const show_days = [
   -24, -23, -22, -20, -19, -17, -16, -15, -13, -12, -10, -9, -8, -6, -5, -3, -2, -1, 1, 2,
 ]
 
+// README.md gives these codes away, so that a newcomer can try the audience's page. They're for last
+// night's show, in seats that have no made-up form.
+pub const trial_day = -1
+
+pub const trial_slips: List<(Seat, Text)> = [
+  (Seat { row: 7, number: 1 }, "SAMPLE-0001"),
+  (Seat { row: 7, number: 2 }, "SAMPLE-0002"),
+  (Seat { row: 7, number: 12 }, "SAMPLE-0003"),
+]
+
 pub table SampleScene | title: Title       | reminder: Reminder                          | giveaway: Remark {
   clock               | "The clock wakes"  | "The astronomical clock's figures step out" | "A hand behind the skeleton"
   fish                | "Under the Vltava" | "Green fish circle a sinking piano"         | "Someone's shoulder, on the left"
@@ -46,7 +56,7 @@ pub fn visibility(scene: SampleScene, seat: Seat, day: Int) -> F64 {
   }
 }
 
-// The chance that a seat's form comes back. The far corners of the last row are never sold.
+// The chance that a seat's form comes back. None comes from the far corners of the last row.
 pub fn turnout(seat: Seat) -> F64 {
   if seat.row < house.rows.size {
     0.6 - 0.04 * F64(seat.row)

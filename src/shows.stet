@@ -63,7 +63,14 @@ NewShow is backend.Change {
   }
 }
 
-pub fn add_with_slips(edit db: State, id: Str, show: Show, edit maker: codes.Maker) {
+// Each seat gets a new code, unless it has one in `chosen`.
+pub fn add_with_slips(
+  edit db: State,
+  id: Str,
+  show: Show,
+  edit maker: codes.Maker,
+  chosen: Map<Seat, Text> = Map(),
+) {
   claim if succeeds { db.only_adds_shows_to(old db) }
 
   seating = db.productions.get(show.production_id)?.seating else panic("productions are kept")
@@ -71,7 +78,8 @@ pub fn add_with_slips(edit db: State, id: Str, show: Show, edit maker: codes.Mak
   for seat in seating.seats() {
     invariant db.only_adds_shows_to(old db)
 
-    db.slips.insert(slip_key(id, seat), Private(state.crew, unused_code(db, edit maker)))
+    code = chosen.get(seat) else unused_code(db, edit maker)
+    db.slips.insert(slip_key(id, seat), Private(state.crew, code))
   }
 }
 
