@@ -4,6 +4,7 @@ import calls
 import server/backend { Now, User }
 import server/private_rows { Private }
 import ../share/seating { Seat }
+import ../share/theater { slips_are_gone }
 import ./codes
 import ./roles
 import ./roles { Action }
@@ -84,7 +85,7 @@ pub fn slip_codes(db: State, user: User, now: Now, show_id: Str) -> List<(Seat, 
   }
 
   if show(db, user, show_id, :print_slips).ends <= now {
-    fail calls.forbidden("That show has ended, so its slips can no longer be printed.")
+    fail calls.forbidden(slips_are_gone)
   }
 
   db.slips.all().under(show_id).to_list().map(((key, code)) => (seat_of(key), unwrapped(code)))

@@ -141,7 +141,7 @@ export mutation cancel(user: User, edit db: State, seen: Seen<Booking>) {
 }
 
 pub data Slip { seat: Seat, code: Text }
-pub data Sheet { title: Text, starts: Moment, slips: List<Slip> }
+pub data Sheet { title: Text, starts: Moment, ends: Moment, slips: List<Slip> }
 
 export query slips(user: User, db: State, now: Now, show_id: Text) -> Sheet {
   // None of its codes works yet.
@@ -162,6 +162,7 @@ export query slips(user: User, db: State, now: Now, show_id: Text) -> Sheet {
   Sheet {
     title: access.production(db, user, show.production_id, :print_slips).title,
     starts: show.starts,
+    ends: show.ends,
     slips: access.slip_codes(db, user, now, show_id)
       .map(((seat, code)) => Slip { seat, code: codes.printed(code) }),
   }

@@ -345,7 +345,10 @@ test "front of house print each seat's code on its slip, and can't change the sh
   })
 }
 
-test "a sheet that's left open loses its codes when the show ends" with test_tabs {
+type LeftOpen = in_view | hidden | offline | behind_back_button
+
+test "a sheet that's left open loses its codes within a minute of the show's end" with test_tabs {
+  set_time_limit(2m)
   play(() => {
     boss = manager()
     faust = add_faust(boss)
@@ -354,7 +357,26 @@ test "a sheet that's left open loses its codes when the show ends" with test_tab
     tab = una.open_tab("/crew/{faust}/shows/{show}")
     wait(29m)
     expect tab.count(css(".slips code")) == 5
-    wait(2m)
+    left: LeftOpen = each(:in_view, :hidden, :offline, :behind_back_button)
+    if left is :hidden { tab.hide() }
+    if left is :behind_back_button { tab.click("Shows") }
+    if left is :offline | :behind_back_button { tab.set_network(:offline) }
+    wait(110s)
+    if left is :behind_back_button { tab.back() }
     expect not tab.screen().contains(slip_at(show, "A1")) and tab.is_visible(show_has_ended)
+  })
+}
+
+test "an open sheet stays if its show is put off, even in a tab that hasn't heard" with test_tabs {
+  play(() => {
+    boss = manager()
+    faust = add_faust(boss)
+    (show, una) = (add_show(boss, faust, 1), usher())
+    wait(10h + 58m)
+    tab = una.open_tab("/crew/{faust}/shows/{show}")
+    if each(false, true) { tab.hide() }
+    boss.send(Server.shows.move(latest(boss, faust), march(1), at(22)))
+    wait(4m)
+    expect tab.count(css(".slips code")) == 5
   })
 }

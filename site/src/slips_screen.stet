@@ -1,6 +1,7 @@
 // A show's slips, laid out to be printed, cut up and put in the programs.
 import browser
 import icons { Icon }
+import ../../share/theater { slips_are_gone }
 import ../../src/shows { Sheet, Slip }
 import ./prague_time { day_and_time }
 import ./production_layout { InProduction }
@@ -11,9 +12,24 @@ view SlipsScreen(
 ) at "/crew/{production_id}/shows/{show_id}" in InProduction {
   live sheet = await Server.shows.slips(show_id)
   var address = ""
+  var has_ended = Clock.now() >= @sheet.ends
 
   // The server draws this screen first, and doesn't know the address that people reach it by.
   task read_address { @address = window.location.host }
+
+  // A tab that's hidden or offline doesn't hear that its query is now refused. The show may have
+  // been put off, or the device's clock be fast, so the codes stay while the server gives them.
+  task watch_for_end {
+    loop {
+      @has_ended = Clock.now() >= @sheet.ends and not await is_still_given(show_id)
+      await sleep(10s)
+    }
+  }
+
+  if @has_ended {
+    <p class="empty">{slips_are_gone}</p>
+    return
+  }
 
   <header class="screen-only">
     <hgroup>
@@ -31,6 +47,11 @@ view SlipsScreen(
       <PrintedSlip sheet={@sheet} slip={slip} address={@address}/>
     }
   </ul>
+}
+
+fn is_still_given(show_id: Str) -> Bool {
+  _ = await Server.shows.slips(show_id) catch _ { return false }
+  true
 }
 
 view PrintedSlip(sheet: Sheet, slip: Slip, address: Str) {
