@@ -1,3 +1,4 @@
+import calls { Edit }
 import test_tabs { BrowserTab, css }
 import server/scenarios { TestClient, wait }
 import ./account { manager }
@@ -152,6 +153,16 @@ test "only its author or a stage manager can withdraw a change, and it stays in 
     wait(3s)
     expect tab.texts(css(".log .badge.danger"))
       == ["Withdrawn by Stage manager", "Withdrawn by tom"]
+  })
+}
+
+test "a technician can't put their changes in a colleague's name" {
+  play(() => {
+    (faust, tom, _) = (add_faust(manager()), technician("Tom"), technician("Eva"))
+    _ = log_change(tom, faust, "Raised the UV", 1)
+    renaming = tom.post_call(Server.account.rename(Edit.of("Tom", "Eva")))
+    expect tom.send(Server.lighting.log(faust)).map(entry => entry.author) == ["Tom"]
+    expect renaming.status() == 403
   })
 }
 
