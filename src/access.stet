@@ -84,9 +84,7 @@ pub fn slip_codes(db: State, user: User, now: Now, show_id: Str) -> List<(Seat, 
     every (seat, code) in result { db.is_code_of(slip_key(show_id, seat), code) }
   }
 
-  if show(db, user, show_id, :print_slips).ends <= now {
-    fail calls.forbidden(slips_are_gone)
-  }
+  if show(db, user, show_id, :print_slips).ends <= now { fail calls.forbidden(slips_are_gone) }
 
   db.slips.all().under(show_id).to_list().map(((key, code)) => (seat_of(key), unwrapped(code)))
 }

@@ -30,8 +30,8 @@ const for_anyone = """
   """
 
 const for_all_crew = """
-  {for_anyone} /_calls/account/* /_calls/productions/list /_calls/productions/one
-  /_calls/scenes/list /_calls/shows/list
+  {for_anyone} /_calls/account/me /_calls/account/change_password /_calls/productions/list
+  /_calls/productions/one /_calls/scenes/list /_calls/shows/list
   """
 
 const for_ushers = "{for_all_crew} /_calls/shows/slips"

@@ -3,9 +3,10 @@
 //
 // Nothing here sets a password or an address, since whoever can do that can sign in as anyone, and
 // read what's private to them. People choose their own passwords, by a link that's mailed to them.
-import server/backend { After, Staff, Tx }
+import server/backend { After, Staff, Tx, User }
 import server/members
 import server/password_reset
+import ./access
 import ./account
 import ./account { UserName }
 import ./account_mail
@@ -21,7 +22,13 @@ pub fn add_first_admin() {
     "ADMIN_PASSWORD",
     database,
     Role.stage_manager.rank(),
-    (draft, admin) => { draft.state.names.insert(admin.id, "Stage manager") },
+    (draft, admin) => {
+      if roles.with_rank(draft.tx.role) is not :stage_manager {
+        panic("it's the admin's own change")
+      }
+
+      draft.state.names.insert(admin.id, "Stage manager")
+    },
   )
 }
 
@@ -59,6 +66,7 @@ data Invitation { name: UserName, email: Text, role: Role }
 
 Invitation is backend.Change {
   fn save(self, staff: Staff, edit db: State, edit tx: Tx) {
+    access.permit(User.of_staff(staff), :manage)
     member = password_reset.invite(edit tx, @email, members.as_staff(staff), database)
     members.set_role(edit tx, member.id, @role.rank(), members.as_staff(staff), database)
     db.names.put(member.id, @name)
@@ -67,6 +75,7 @@ Invitation is backend.Change {
 
 // Removes someone who hasn't accepted, which ends their link and frees their address.
 export mutation withdraw(staff: Staff, edit db: State, edit tx: Tx, id: Text) {
+  access.permit(User.of_staff(staff), :manage)
   members.withdraw_invitation(edit tx, id, members.as_staff(staff), database)
   db.names.remove(id)
 }

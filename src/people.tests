@@ -19,7 +19,8 @@ pub fn usher(name: Str = "una") -> TestClient { invited(name, :front_of_house).0
 
 fn id_of(staff: TestClient, name: Str) -> Text {
   everyone = staff.send(Server.people.list())
-  copy (everyone.first_where(it => it.email == "{name.lower_ascii()}@example.com") else panic("not listed")).id
+  copy (everyone.first_where(it => it.email == "{name.lower_ascii()}@example.com")
+    else panic("not listed")).id
 }
 
 test "a stage manager invites another, demotes them, and disables them" with scenarios, test_tabs {

@@ -9,8 +9,8 @@ pub const show_days = [
   -24, -23, -22, -20, -19, -17, -16, -15, -13, -12, -10, -9, -8, -6, -5, -3, -2, -1, 1, 2,
 ]
 
-// README.md gives these codes away, so that a newcomer can try the audience's page. They're for last
-// night's show, in seats that have no made-up form.
+// README.md gives these codes away, so that a newcomer can try the audience's page. They're for
+// last night's show, in seats that have no made-up form.
 pub const trial_day = -1
 
 pub const trial_slips: List<(Seat, Text)> = [

@@ -143,8 +143,11 @@ pub State is saved_state.Stored {
     State { names, productions, shows, slips, forms, lighting } = after
     is_manager = may(tx, :manage)
 
-    only_own_name = names.all_changes(before.names, (member_id, _, _) => member_id == tx.user_id)
-    tx.guard_rule("only a stage manager can set someone else's name", only_own_name or is_manager)
+    // The lighting log shows its authors' names as they are now.
+    manager_names = names.all_changes(before.names, (_, _, _) => is_manager)
+    kept_names =
+      tx.keeps_rule("only a stage manager sets, changes or removes a name", manager_names)
+    proved require kept_names
 
     manager_sets_up = productions.all_changes(before.productions, (_, _, _) => is_manager)
       and shows.all_changes(before.shows, (_, _, _) => is_manager)

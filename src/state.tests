@@ -19,6 +19,8 @@ fn scene_switched(id: Int, times: [Duration]) -> Scene {
 
 fn starting_state() -> State {
   var start = State {}
+  start.names.insert("ann", "Ann")
+  start.names.insert("bo", "Bo")
   start.productions.insert("faust", faust())
   start.productions.insert("golem", Production { ..faust(), title: "The Golem" })
   start.shows.insert("monday", monday())
@@ -82,10 +84,11 @@ fn broken_rule(role: Role?, make_edit: fn(edit State)) -> Text? {
   tx.broken_rule.map(error => "{error.text()}")
 }
 
-test "only a stage manager can set someone else's name" {
-  expect is_allowed(:technician, db => db.names.put("ann", "Ann"))
-  expect not is_allowed(:technician, db => db.names.put("bo", "Bo"))
-  expect is_allowed(:stage_manager, db => db.names.put("bo", "Bo"))
+test "only a stage manager sets, changes or removes a name, their own included" {
+  role: Role? = each(none, :front_of_house, :technician, :stage_manager)
+  is_manager = role == :stage_manager
+  expect is_allowed(role, db => db.names.put(each("ann", "bo", "new"), "Eva")) == is_manager
+  expect is_allowed(role, db => db.names.remove(each("ann", "bo"))) == is_manager
 }
 
 test "only a stage manager sets up productions and shows" {
