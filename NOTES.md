@@ -1,9 +1,7 @@
 # Notes
 
 ## Open questions
-The brief doesn't settle these. Each says what the app does for now.
-
-- **May the crew take any name?** Yes, even someone else's, and the lighting log shows each author's name as it is today. It could keep the name that they had, or leave names to stage managers.
+None.
 
 ## Rules that must always hold
 1. Each slip's code belongs to one seat at one show, and never moves to another.
@@ -16,7 +14,8 @@ The brief doesn't settle these. Each says what the app does for now.
 8. A lighting change is logged in its author's name, with the true time of logging, and is never rewritten or removed. It can only be withdrawn.
 9. A scene is never removed, and its id never comes to mean another. Putting it in or cutting it makes no difference to a show that has begun.
 10. Apart from the sample's three, which are in README.md, the app never gives out a code that already works. From the moment that a show ends, no screen or reply has any of its codes, for any role.
-11. People do only what this table allows.
+11. Nobody but a stage manager can change whose name stands beside a lighting change.
+12. People do only what this table allows.
 
 | | Visitor | Front of house | Technician | Stage manager |
 |-|-|-|-|-|
@@ -27,11 +26,14 @@ The brief doesn't settle these. Each says what the app does for now.
 | Log a lighting change, and withdraw their own | | | yes | yes |
 | Withdraw someone else's change | | | | yes |
 | Set up productions, scenes, seating and shows | | | | yes |
+| Change their own password | | yes | yes | yes |
+| Set or change a name, their own included | | | | yes |
 | Invite the crew, give out roles and load the sample | | | | yes |
 
 ## Other rules that you'd notice
 - Visitors have no accounts. The crew join by invitation only.
 - Technicians see the sightings and no codes, so they can't fill in forms about their own work. Front of house print the slips, and see no sightings.
+- Technicians and front of house see their name on their account's screen, and are told to ask a stage manager to change it.
 - Every date and time is Prague's, wherever the reader is.
 - Rows are lettered from the stage, and seats are numbered from the left as you face it. There can be 26 rows of 40, and a new production starts with the newest one's seating.
 - A show can't be scheduled for a time that has passed, to overlap another of its production, or before there are scenes.

@@ -32,6 +32,7 @@ Of what every mutation may change, again including later ones (src/state.stet). 
 - The seating doesn't change while there's a show.
 - No production or scene is removed. Once a production exists, a scene is put in or cut only from that moment on, which makes no difference to a show that began earlier. A new production may come with a past, as the sample does.
 - Only a stage manager changes productions, shows and slips.
+- Only a stage manager sets, changes or removes a name, their own included.
 - A lighting change is logged by a technician or a stage manager, in their own name, with the true time, naming no scene twice, and not yet withdrawn. After that it can only be withdrawn, once, by a stage manager or by its author while they may still log one, in their own name.
 
 Of the audience's two calls (src/questionnaire.stet). These start from the code as `codes.parse` read it, and compare codes by their SHA-256.
@@ -56,7 +57,6 @@ Of how a tally is shown (share/tally.stet and site/src/rates.stet):
 ## What's checked as it runs
 Every save is checked for these, and is refused if it breaks one:
 - No two slips share a code, by a unique index.
-- Only a stage manager sets someone else's name.
 - No show comes to overlap another of its production, whether it's scheduled, moved or made longer.
 
 ## What's only tested

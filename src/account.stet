@@ -17,6 +17,7 @@ export query me(user: User, db: State) -> Me {
 }
 
 export mutation rename(user: User, edit db: State, change: Edit<UserName>) -> UserName {
+  access.permit(user, :manage)
   name = change.over(name_of(db, user.id))
   db.names.put(user.id, name)
   name

@@ -1,8 +1,9 @@
 // Scenes get their users from `manager` and `signed_in`, and from people.tests.
+import calls { Edit }
 import test_tabs { BrowserTab, css, open_tab }
 import server/scenarios { Checkpoint, TestClient, anonymous, as_user, becomes_true, last_as_reply }
 import ./main { play }
-import ./people { technician }
+import ./people { invited, technician }
 
 // Returns the code in the newest mail to them, which starts with that or with a link that ends in
 // it.
@@ -41,12 +42,25 @@ test "signing in takes the right password, which its owner can change" with scen
   })
 }
 
-test "someone changes the name that the crew see" with scenarios, test_tabs {
+test "a stage manager changes their own name" with scenarios, test_tabs {
   play(() => {
     tab = manager().open_tab("/account")
     tab.type("Your name", "Věra")
     tab.click("Change name")
     expect tab.has_text(css(".shell > header"), "Věra")
+  })
+}
+
+test "anyone else sees their name, and is told whom to ask" with scenarios, test_tabs {
+  play(() => {
+    (ann, _) = invited("Ann", each(:technician, :front_of_house))
+    expect ann.send(Server.account.rename(Edit.of("Ann", "Eva"))) fails e
+      and e.message == "Only a stage manager can do that."
+
+    tab = ann.open_tab("/account")
+    expect tab.texts(css(".card b")) == ["Ann"] and not tab.is_visible("Change name")
+    expect tab.is_visible("Ask a stage manager to change your name.")
+    expect tab.is_visible("Change password")
   })
 }
 
