@@ -33,6 +33,7 @@ None.
 ## Other rules that you'd notice
 - Visitors have no accounts. The crew join by invitation only.
 - Technicians see the sightings and no codes, so they can't fill in forms about their own work. Front of house print the slips, and see no sightings.
+- A stage manager can rename anyone on the Crew screen, even someone who's invited or disabled. The new name shows on that person's old entries and withdrawals too.
 - Technicians and front of house see their name on their account's screen, and are told to ask a stage manager to change it.
 - Every date and time is Prague's, wherever the reader is.
 - Rows are lettered from the stage, and seats are numbered from the left as you face it. There can be 26 rows of 40, and a new production starts with the newest one's seating.

@@ -3,7 +3,7 @@
 An audience questionnaire for a black light theater in Prague, which shows from which seats the hidden performers could be seen.
 
 - **The audience** open `/`, enter the code on their program slip, and tick the scenes in which they spotted someone. They need no account, and the page is in English and Czech.
-- **Stage managers** sign in at `/crew`. They set up each production's scenes, seating and shows, and see a seating diagram for each scene.
+- **Stage managers** sign in at `/crew`. They set up each production's scenes, seating and shows, and see a seating diagram for each scene. They also set the crew's names.
 - **Technicians** log lighting changes, and compare sightings before and after each, seat by seat. Seats that nobody has reported from are marked.
 - **Front of house** print the slips, which they can do until the show ends.
 
@@ -66,6 +66,7 @@ Every save is checked for these, and is refused if it breaks one:
 - What each screen sends and shows, against figures that were worked out by hand. That includes drawing each tally at its own seat, that only the Send button sends a form, and that a sent form leaves no sign on the device.
 - That a sheet that's left open loses its codes, even in a tab that's hidden or offline. Such a tab goes by its device's clock.
 - That a show can't be scheduled in the past, and that a time that's free isn't refused.
+- That the lighting log shows each author's name as it is now, and that a stage manager can rename anyone.
 - That each role is refused every call that it isn't listed for, which is all that covers inviting people and giving out roles, and that no reply to a visitor or to front of house depends on what a form says.
 - That each of the store's rules refuses a bad change.
 - Several people sending one code at once, a form that arrives as its show is canceled or moved, lost replies, screens that are out of date, crashes and restarts. The races run in only a few orders.

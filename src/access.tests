@@ -1,3 +1,4 @@
+import calls { Edit }
 import server/access_test { Customer }
 import server/request_search
 import server/scenarios { anonymous, wait }
@@ -41,6 +42,7 @@ fn set_up_crew(name: Str) -> Customer {
   (boss, tom, una) = (manager(), technician("tom-{name}"), usher("una-{name}"))
   (leaver, leaver_id) = invited("left-{name}", :stage_manager)
   boss.send(Server.people.set_disabled(leaver_id, true))
+  _ = boss.send(Server.people.rename(leaver_id, Edit.of("left-{name}", "gone-{name}")))
   faust = add_faust(boss)
   day = if name == access_test.names[0] { 1 } else { 2 }
   (show, _) = (add_show(boss, faust, day), add_show(boss, faust, 20))

@@ -17,9 +17,13 @@ export query me(user: User, db: State) -> Me {
 }
 
 export mutation rename(user: User, edit db: State, change: Edit<UserName>) -> UserName {
+  change_name(edit db, user, user.id, change)
+}
+
+pub fn change_name(edit db: State, user: User, member_id: Str, change: Edit<UserName>) -> UserName {
   access.permit(user, :manage)
-  name = change.over(name_of(db, user.id))
-  db.names.put(user.id, name)
+  name = change.over(name_of(db, member_id))
+  db.names.put(member_id, name)
   name
 }
 

@@ -3,7 +3,7 @@ import test_tabs { BrowserTab, css }
 import server/scenarios { TestClient, wait }
 import ./account { manager }
 import ./main { play }
-import ./people { technician, usher }
+import ./people { rename_by_form, technician, usher }
 import ./scenes { add_faust, fish }
 import ./shows { at, march }
 
@@ -163,6 +163,24 @@ test "a technician can't put their changes in a colleague's name" {
     renaming = tom.post_call(Server.account.rename(Edit.of("Tom", "Eva")))
     expect tom.send(Server.lighting.log(faust)).map(entry => entry.author) == ["Tom"]
     expect renaming.status() == 403
+  })
+}
+
+test "a stage manager's correction of a name shows on old entries and withdrawals" with test_tabs {
+  play(() => {
+    (boss, tom) = (manager(), technician("Tom"))
+    faust = add_faust(boss)
+    _ = log_change(tom, faust, "Raised the UV", 1)
+    tom.send(Server.lighting.withdraw(faust, log_change(tom, faust, "Drape", 2)))
+    expect tom.send(Server.account.rename(Edit.of("Tom", "Eva"))) fails e and e.kind is :forbidden
+    expect tom.send(Server.lighting.log(faust)).map(entry => entry.author) == ["Tom", "Tom"]
+
+    rename_by_form(boss.open_tab("/people"), "tom@example.com", "Tomáš")
+    tab = tom.open_tab("/crew/{faust}/lighting")
+    expect tab.texts(css(".log small")) == ["Logged by Tomáš on 1 Mar", "Logged by Tomáš on 1 Mar"]
+    expect tab.texts(css(".log .badge.danger")) == ["Withdrawn by Tomáš"]
+    tab.visit("/account")
+    expect tab.texts(css(".card b")) == ["Tomáš"]
   })
 }
 

@@ -1,8 +1,9 @@
 // What stage managers do to other people's accounts. They can demote or disable each other, but
-// nobody can change their own, so one is always left.
+// not themselves, so one is always left.
 //
 // Nothing here sets a password or an address, since whoever can do that can sign in as anyone, and
 // read what's private to them. People choose their own passwords, by a link that's mailed to them.
+import calls { Edit }
 import server/backend { After, Staff, Tx, User }
 import server/members
 import server/password_reset
@@ -34,12 +35,12 @@ pub fn add_first_admin() {
 
 pub data Person {
   key id: Text,
-  name: Text,
+  name: UserName,
   email: Text,
   role: Role,
   is_invited: Bool,
   is_disabled: Bool,
-  may_change: Bool,
+  may_change_access: Bool,
 }
 
 export query list(staff: Staff) -> List<Person> {
@@ -50,7 +51,7 @@ export query list(staff: Staff) -> List<Person> {
     role: roles.with_rank(member.role),
     is_invited: member.invited,
     is_disabled: member.disabled,
-    may_change: member.id != staff.id,
+    may_change_access: member.id != staff.id,
   })
 }
 
@@ -78,6 +79,20 @@ export mutation withdraw(staff: Staff, edit db: State, edit tx: Tx, id: Text) {
   access.permit(User.of_staff(staff), :manage)
   members.withdraw_invitation(edit tx, id, members.as_staff(staff), database)
   db.names.remove(id)
+}
+
+export mutation rename(
+  staff: Staff,
+  edit db: State,
+  edit tx: Tx,
+  id: Text,
+  change: Edit<UserName>,
+) -> UserName {
+  if tx.members.get(id) is none {
+    fail calls.not_found("That person is no longer on the crew.")
+  }
+
+  account.change_name(edit db, User.of_staff(staff), id, change)
 }
 
 export mutation set_role(staff: Staff, edit _db: State, edit tx: Tx, id: Text, role: Role) {

@@ -1,6 +1,8 @@
 // The stage manager's list of the crew. For anyone else the query is refused.
 import avatar { Avatar }
+import editing { Draft }
 import icons { Icon }
+import widgets/dialog
 import widgets/menus
 import widgets/toasts
 import ../../src/people { Person }
@@ -9,40 +11,43 @@ import ./layout { Backstage, Field }
 
 view PeopleScreen() at "/people" in Backstage {
   live everyone = await Server.people.list()
+  var renaming_id: Text? = none
 
   <title>"Crew"</title>
   <h1>"Crew"</h1>
   <div class="columns top">
     <ul class="list wide">
-      for person in @everyone { <PersonRow person={person}/> }
+      for person in @everyone { <PersonRow person={person} on.rename={@renaming_id = person.id}/> }
     </ul>
     <InvitationForm/>
   </div>
+  if @everyone.first_where(person => person.id == @renaming_id) is some(person) {
+    <NameEditor person={person} on.close={@renaming_id = none}/>
+  }
 }
 
-view PersonRow(person: Person) {
+view PersonRow(person: Person, on.rename) {
   <li tabindex="-1">
     <Avatar name={person.name}/>
     <div>{person.name} <small>{person.email}</small></div>
     if person.is_invited { <span class="badge warning">"Invited"</span> }
     if person.is_disabled { <span class="badge danger">"Disabled"</span> }
     <span class="badge">{person.role.title}</span>
-    <menus.Menu
-      class="ghost icon"
-      aria-label="Change {person.email}"
-      disabled={not person.may_change}
-    >
+    <menus.Menu class="ghost icon" aria-label="Change {person.email}">
       view label() { <Icon name={icons.ellipsis}/> }
-      for role in Role.all if role != person.role key role {
-        <menus.MenuItem on.click={await Server.people.set_role(person.id, role)}>
-          "Make {role.title.lower_ascii()}"
+      <menus.MenuItem on.click={on.rename()}>"Change name"</menus.MenuItem>
+      if person.may_change_access {
+        for role in Role.all if role != person.role key role {
+          <menus.MenuItem on.click={await Server.people.set_role(person.id, role)}>
+            "Make {role.title.lower_ascii()}"
+          </menus.MenuItem>
+        }
+        <menus.MenuItem
+          on.click={await Server.people.set_disabled(person.id, not person.is_disabled)}
+        >
+          if person.is_disabled { "Enable" } else { "Disable" }
         </menus.MenuItem>
       }
-      <menus.MenuItem
-        on.click={await Server.people.set_disabled(person.id, not person.is_disabled)}
-      >
-        if person.is_disabled { "Enable" } else { "Disable" }
-      </menus.MenuItem>
       if person.is_invited {
         <menus.MenuItem on.click={await Server.people.withdraw(person.id)}>
           "Withdraw the invitation"
@@ -50,6 +55,31 @@ view PersonRow(person: Person) {
       }
     </menus.Menu>
   </li>
+}
+
+view NameEditor(person: Person, on.close) {
+  var name = Draft.of(person.name)
+
+  <dialog.Dialog aria-label="Change a name" on.close={on.close()}>
+    <hgroup>
+      <h2>"Change a name"</h2>
+      <p>"The lighting log will show it on all that {person.email} has logged or withdrawn."</p>
+    </hgroup>
+    <form
+      edits={edit @name}
+      key={person.id}
+      on.submit={
+        await Server.people.rename(person.id, form)
+        on.close()
+      }
+    >
+      <Field label="Name" value={edit @name} required autofocus autocomplete="off"/>
+      <footer>
+        <button type="button" on.click={on.close()}>"Cancel"</button>
+        <button class="primary">"Save name"</button>
+      </footer>
+    </form>
+  </dialog.Dialog>
 }
 
 table duties(role: Role) -> Str {
