@@ -8,6 +8,7 @@ import ./scenes { add_faust, fish }
 import ./shows { at, slip_at }
 import ./state { Sighting }
 import ./questionnaire
+import ./lighting
 
 with scenarios
 
@@ -40,5 +41,83 @@ test "a lighting's shows and the audience's notes are dated with their year" wit
     tab = manager().open_tab("/crew/{faust}/scenes/{fish}")
     expect tab.texts(css(".lightings small")) == [caption]
     expect tab.texts(css(".notes small")) == ["A1 · 5 Feb 2027"]
+  })
+}
+
+// Around New Year, the reader's year can differ from Prague's.
+table Day       | digits: Str | words: Str {
+  new_year      | "01-01"     | "1 Jan"
+  summer        | "07-15"     | "15 Jul"
+  new_years_eve | "12-31"     | "31 Dec"
+}
+
+table Reader  | zone: Str {
+  in_london   | "Europe/London"
+  in_auckland | "Pacific/Auckland"
+}
+
+type Year = Int where 2028 <= it <= 2029
+data Night { year: Year, day: Day, is_late: Bool }
+
+fn Night.date(self) -> time.Date { on("{@year}-{@day.digits}") }
+
+fn Night.clock(self) -> time.TimeOfDay {
+  if @is_late { at(23, 30) } else { at(0, 30) }
+}
+
+fn Night.words(self) -> Text { "{@day.words} {@year}" }
+
+// Each date in the text, as a reader takes it. The start of a span may share the year at its end.
+fn dates_in(text: Str) -> List<Text> {
+  words = text.words().list()
+  var dates = Set<Text>()
+  for i in 1..words.size {
+    month = words[i].first_bytes(3)
+    if month is not "Jan" | "Jul" | "Dec" { continue }
+    year = words.get(if words.get(i + 1) == "–" { i + 4 } else { i + 1 }) else ""
+    dates.add("{words[i - 1]} {month} {year.first_bytes(4)}")
+  }
+
+  dates.into_list().sorted()
+}
+
+test "every date on a screen or in a refusal is Prague's, with its year" (
+  one: Night,
+  another: Night,
+  reader: Reader,
+) with test_tabs {
+  set_time_limit(5m)
+  if one == another { return }
+  [first, last] =
+    [one, another].sorted_by(it => (it.year, Int(it.day), it.is_late)) else panic("that's two")
+  both = Set.of([first.words(), last.words()]).into_list().sorted()
+  play(() => {
+    boss = manager()
+    faust = add_faust(boss)
+    scheduling = [first, last].map(it => Server.shows.schedule(faust, it.date(), it.clock()))
+    shows = scheduling.map(call => boss.send(call))
+    expect boss.send(scheduling[0]) fails e and dates_in(e.message) == [first.words()]
+    expect dates_in(boss.open_tab("/crew/{faust}/shows/{shows[0]}").screen()) == [first.words()]
+
+    // The change is logged late, as the last show begins.
+    skip_to(last.date(), last.clock())
+    manager()
+      .send(Server.lighting.add(faust, :every_scene, "Drape", "", first.date(), first.clock()))
+    skip_to(on("2030-02-01"), at(12))
+    for show in shows { send_note(show, "A1") }
+    tab = open_blank_tab("abroad")
+    tab.set_time_zone(reader.zone)
+    tab.visit("/")
+    tab.type("The code on your program slip", slip_at(shows[1], "A2"))
+    tab.click("Continue")
+    expect dates_in(tab.screen()) == [last.words()]
+
+    tab.visit("/crew")
+    sign_in_by_form(tab, "admin", "a-password")
+    scene = "scenes/{fish}"
+    for screen in ["shows", "lighting", scene, "{scene}?tab=compare", "{scene}?tab=seats"] {
+      tab.visit("/crew/{faust}/{screen}")
+      expect dates_in(tab.screen()) == both
+    }
   })
 }
