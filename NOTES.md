@@ -35,7 +35,7 @@ None.
 - Technicians see the sightings and no codes, so they can't fill in forms about their own work. Front of house print the slips, and see no sightings.
 - A stage manager can rename anyone on the Crew screen, even someone who's invited or disabled. The new name shows on that person's old entries and withdrawals too.
 - Technicians and front of house see their name on their account's screen, and are told to ask a stage manager to change it.
-- Every date and time is Prague's, wherever the reader is.
+- Every date and time is Prague's, wherever the reader is. Every date on a screen or in a refusal has its year. A span within one year gives it once, at its end, and a span across years gives both.
 - Rows are lettered from the stage, and seats are numbered from the left as you face it. There can be 26 rows of 40, and a new production starts with the newest one's seating.
 - A show can't be scheduled for a time that has passed, to overlap another of its production, or before there are scenes.
 - A show ends when its production's running time is up. Changing that time affects the shows that haven't begun, and any that's moved afterward. A longer time is refused if it would run one show into the next.

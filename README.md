@@ -65,6 +65,7 @@ Every save is checked for these, and is refused if it breaks one:
 - The rest of a scene's report: each lighting's total for the whole house, its shows and changes, the notes, and where "Original lighting" leads. The totals, shows, notes and seats are compared with a model (src/season.tests) on generated seasons, with several seats, cut scenes, and withdrawn, planned and other scenes' changes, both directly and through the server.
 - What each screen sends and shows, against figures that were worked out by hand. That includes drawing each tally at its own seat, that only the Send button sends a form, and that a sent form leaves no sign on the device.
 - That a sheet that's left open loses its codes, even in a tab that's hidden or offline. Such a tab goes by its device's clock.
+- That dates are Prague's and have their year, for readers abroad and around New Year.
 - That a show can't be scheduled in the past, and that a time that's free isn't refused.
 - That the lighting log shows each author's name as it is now, and that a stage manager can rename anyone.
 - That each role is refused every call that it isn't listed for, which is all that covers inviting people and giving out roles, and that no reply to a visitor or to front of house depends on what a form says.

@@ -40,7 +40,8 @@ test "a technician logs changes, which are listed by when they take effect" with
     expect tab.texts(css(".log h3")) == ["New tubes", "Dimmed the left cannon"]
     expect tab.texts(css(".log time")) == ["Fri 5 Mar 2027, 10:00", "Mon 1 Mar 2027, 10:00"]
     expect tab.texts(css(".log .badge")) == ["Planned", "Every scene", "Fish", "Moon"]
-    expect tab.texts(css(".log small")) == ["Logged by tom on 1 Mar", "Logged by tom on 1 Mar"]
+    expect tab.texts(css(".log small"))
+      == ["Logged by tom on 1 Mar 2027", "Logged by tom on 1 Mar 2027"]
   })
 }
 
@@ -177,7 +178,8 @@ test "a stage manager's correction of a name shows on old entries and withdrawal
 
     rename_by_form(boss.open_tab("/people"), "tom@example.com", "Tomáš")
     tab = tom.open_tab("/crew/{faust}/lighting")
-    expect tab.texts(css(".log small")) == ["Logged by Tomáš on 1 Mar", "Logged by Tomáš on 1 Mar"]
+    expect tab.texts(css(".log small"))
+      == ["Logged by Tomáš on 1 Mar 2027", "Logged by Tomáš on 1 Mar 2027"]
     expect tab.texts(css(".log .badge.danger")) == ["Withdrawn by Tomáš"]
     tab.visit("/account")
     expect tab.texts(css(".card b")) == ["Tomáš"]

@@ -18,7 +18,7 @@ pub fn moment_at(date: time.Date, clock: time.TimeOfDay) -> Moment {
 
 pub fn date_at(moment: Moment) -> time.Date { theater_zone().to_local(moment).date }
 
-pub fn describe(moment: Moment) -> Text { theater_zone().format("%H:%M on %-d %B", moment) }
+pub fn describe(moment: Moment) -> Text { theater_zone().format("%H:%M on %-d %B %Y", moment) }
 
 // For a message that's read in several languages.
 pub fn in_digits(moment: Moment) -> Text { theater_zone().format("%H:%M (%-d. %-m. %Y)", moment) }

@@ -1,6 +1,6 @@
 // The dates that the screens and the refusals show.
-import test_tabs { css, open_blank_tab }
-import server/scenarios { anonymous, move_clock, TestClient, wait }
+import test_tabs { BrowserTab, css, open_blank_tab }
+import server/scenarios { anonymous, move_clock }
 import ./account { manager, sign_in_by_form }
 import ./main { play }
 import ./people { technician }
@@ -17,6 +17,15 @@ fn on(date: Str) -> time.Date { time.Date.parse(date) else panic("that's a date"
 // Sets every clock to that time in Prague. A session may end, so sign in again afterward.
 fn skip_to(date: time.Date, clock: time.TimeOfDay) {
   move_clock(moment_at(date, clock) - Clock.now())
+}
+
+// The stage manager signs in at that address, from abroad.
+fn crew_tab(address: Str, reader: Reader) -> BrowserTab {
+  tab = open_blank_tab()
+  tab.set_time_zone(reader.zone)
+  tab.visit(address)
+  sign_in_by_form(tab, "admin", "a-password")
+  tab
 }
 
 fn send_note(show_id: Str, seat: Str) {
@@ -41,6 +50,25 @@ test "a lighting's shows and the audience's notes are dated with their year" wit
     tab = manager().open_tab("/crew/{faust}/scenes/{fish}")
     expect tab.texts(css(".lightings small")) == [caption]
     expect tab.texts(css(".notes small")) == ["A1 · 5 Feb 2027"]
+  })
+}
+
+test "a show just after midnight on New Year's Eve is in the new year, even from London"
+    with test_tabs {
+  play(() => {
+    skip_to(on("2027-12-31"), at(12))
+    (boss, tom, new_year) = (manager(), technician("Tom"), on("2028-01-01"))
+    faust = add_faust(boss)
+    _ = boss.send(Server.shows.schedule(faust, new_year, at(0, 30)))
+    expect boss.send(Server.shows.schedule(faust, new_year, at(0, 45))) fails e
+      and e.message == "That overlaps the show at 00:30 on 1 January 2028."
+
+    skip_to(new_year, at(0, 30))
+    tom.send(Server.lighting.add(faust, :every_scene, "Drape", "", new_year, at(0, 30)))
+    tab = crew_tab("/crew/{faust}/lighting", :in_london)
+    expect tab.texts(css(".log small")) == ["Logged by Tom on 1 Jan 2028"]
+    tab.visit("/crew/{faust}/scenes/{fish}")
+    expect tab.texts(css(".lightings small")) == ["1 show, 1 Jan 2028"]
   })
 }
 
@@ -97,7 +125,9 @@ test "every date on a screen or in a refusal is Prague's, with its year" (
     scheduling = [first, last].map(it => Server.shows.schedule(faust, it.date(), it.clock()))
     shows = scheduling.map(call => boss.send(call))
     expect boss.send(scheduling[0]) fails e and dates_in(e.message) == [first.words()]
-    expect dates_in(boss.open_tab("/crew/{faust}/shows/{shows[0]}").screen()) == [first.words()]
+    office = crew_tab("/crew/{faust}/shows/{shows[0]}", reader)
+    expect dates_in(office.screen()) == [first.words()]
+    office.close()
 
     // The change is logged late, as the last show begins.
     skip_to(last.date(), last.clock())
@@ -105,15 +135,12 @@ test "every date on a screen or in a refusal is Prague's, with its year" (
       .send(Server.lighting.add(faust, :every_scene, "Drape", "", first.date(), first.clock()))
     skip_to(on("2030-02-01"), at(12))
     for show in shows { send_note(show, "A1") }
-    tab = open_blank_tab("abroad")
-    tab.set_time_zone(reader.zone)
+    tab = crew_tab("/crew", reader)
     tab.visit("/")
     tab.type("The code on your program slip", slip_at(shows[1], "A2"))
     tab.click("Continue")
     expect dates_in(tab.screen()) == [last.words()]
 
-    tab.visit("/crew")
-    sign_in_by_form(tab, "admin", "a-password")
     scene = "scenes/{fish}"
     for screen in ["shows", "lighting", scene, "{scene}?tab=compare", "{scene}?tab=seats"] {
       tab.visit("/crew/{faust}/{screen}")

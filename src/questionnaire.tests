@@ -44,7 +44,7 @@ test "a code opens the form for its own seat and show, once that has ended" {
 
     wait(1m)
     form = anonymous().send(Server.questionnaire.open(code))
-    expect form.seat.label() == "B2" and prague.describe(form.starts) == "20:00 on 1 March"
+    expect form.seat.label() == "B2" and prague.describe(form.starts) == "20:00 on 1 March 2027"
     expect report(tuesday, "B2", []) fails e and e.message.contains("21:00 (2. 3. 2027)")
   })
 }

@@ -125,7 +125,7 @@ test "a show needs scenes, and a time that's free and hasn't passed" {
     _ = add_show(boss, faust, 1)
     for clock in [at(19, 1), at(20), at(20, 59)] {
       expect boss.send(Server.shows.schedule(faust, march(1), clock)) fails e
-        and e.message == "That overlaps the show at 20:00 on 1 March."
+        and e.message == "That overlaps the show at 20:00 on 1 March 2027."
     }
 
     _ = boss.send(Server.shows.schedule(faust, march(1), at(21)))
@@ -149,7 +149,7 @@ test "a longer running time can't run one show into the next" {
     _ = (add_show(boss, faust, 1), boss.send(Server.shows.schedule(faust, march(1), at(18, 30))))
     set_minutes(boss, faust, 90)
     expect set_minutes(boss, faust, 91) fails e
-      and e.message.starts_with("The show at 18:30 on 1 March would then overlap the next.")
+      and e.message.starts_with("The show at 18:30 on 1 March 2027 would then overlap the next.")
     expect boss.send(Server.productions.one(faust)).details.minutes == 90
   })
 }

@@ -265,7 +265,7 @@ test "the diagram shows each seat's rate under the chosen lighting" with test_ta
     boss = manager()
     tab = boss.open_tab("/crew/{play_faust(boss)}/scenes/{fish}")
     expect tab.texts(css(".lightings small"))
-      == ["2 shows, 3 Mar – 4 Mar", "2 shows, 1 Mar – 2 Mar"]
+      == ["2 shows, 3 Mar – 4 Mar 2027", "2 shows, 1 Mar – 2 Mar 2027"]
     expect tab.texts(css(".rate-chip")) == ["40%", "60%"]
     expect seat_texts(tab, ".house") == ["50% 1/2", "?", "100% 1/1", "0% 0/2", "?"]
     expect has_color(tab, "A1", "hot")
@@ -273,11 +273,11 @@ test "the diagram shows each seat's rate under the chosen lighting" with test_ta
       and has_color(tab, "B2", "clear")
     expect tab.texts(css(".stats dd"))
       == ["40%", "2 of 5 forms", "2", "of 3 that reported", "2", "of 5 in the house"]
-    expect tab.texts(css(".notes li > *")) == ["A hood", "A1 · 4 Mar"]
+    expect tab.texts(css(".notes li > *")) == ["A hood", "A1 · 4 Mar 2027"]
 
     tab.click("Original lighting")
     expect seat_texts(tab, ".house") == ["100% 2/2", "100% 1/1", "0% 0/2", "?", "?"]
-    expect tab.texts(css(".notes li > *")) == ["A glove", "A2 · 1 Mar"]
+    expect tab.texts(css(".notes li > *")) == ["A glove", "A2 · 1 Mar 2027"]
     tab.click(css(".seat[aria-label^='A1:']"))
     expect tab.is_visible("Seat A1: 2 of 2 forms") and tab.count(css(".notes li")) == 0
     tab.type("Seat", "A2")
@@ -331,7 +331,7 @@ test "an open diagram follows a visitor's form, and a technician's change" with 
     _ = log_change(tom, faust, "Drape", 2)
     wait(3s)
     expect seat_texts(tab, ".house") == ["?", "?", "?", "?", "?"]
-    expect tab.texts(css(".lightings small")) == ["No shows yet", "1 show, 1 Mar"]
+    expect tab.texts(css(".lightings small")) == ["No shows yet", "1 show, 1 Mar 2027"]
   })
 }
 

@@ -1,7 +1,7 @@
 // The states that a scene's lighting has been in, to choose one from.
 import ../../src/record { Period }
 import ../../src/sightings { Lighting }
-import ./prague_time { day }
+import ./prague_time { day, span }
 import ./rates { heat, rate_text }
 
 pub view LightingPicker(lightings: List<Lighting>, position: Int, on.pick: Text) {
@@ -36,6 +36,6 @@ pub fn shows_text(period: Period) -> Text {
   match period.shows {
     [] => "No shows yet"
     [only] => "1 show, {day(only)}"
-    [first, .., last] => "{period.shows.size} shows, {day(first)} – {day(last)}"
+    [first, .., last] => "{period.shows.size} shows, {span(first, last)}"
   }
 }

@@ -17,7 +17,9 @@ view PeopleScreen() at "/people" in Backstage {
   <h1>"Crew"</h1>
   <div class="columns top">
     <ul class="list wide">
-      for person in @everyone { <PersonRow person={person} on.rename={@renaming_id = person.id}/> }
+      for person in @everyone {
+        <PersonRow person={person} on.rename={@renaming_id = person.id}/>
+      }
     </ul>
     <InvitationForm/>
   </div>

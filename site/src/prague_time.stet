@@ -4,12 +4,17 @@ import time
 import ../../share/theater { time_zone }
 import ./layout { Field }
 
-pub fn day(moment: Moment) -> Text { locale.moment_date(moment, :month_and_day, zone: time_zone) }
+pub fn day(moment: Moment) -> Text { locale.moment_date(moment, zone: time_zone) }
+
+// A span within one year gives the year once, at its end.
+pub fn span(first: Moment, last: Moment) -> Text {
+  if date_at(first).year != date_at(last).year { return "{day(first)} – {day(last)}" }
+  "{locale.moment_date(first, :month_and_day, zone: time_zone)} – {day(last)}"
+}
 
 pub fn day_and_time(moment: Moment) -> Text {
   weekday = locale.moment_date(moment, :short_weekday, zone: time_zone)
-  date = locale.moment_date(moment, zone: time_zone)
-  "{weekday} {date}, {locale.moment_time(moment, zone: time_zone)}"
+  "{weekday} {day(moment)}, {locale.moment_time(moment, zone: time_zone)}"
 }
 
 pub fn date_at(moment: Moment) -> time.Date {
