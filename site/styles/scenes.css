@@ -4,6 +4,7 @@
 .scene select { width: auto }
 .lightings { display: grid; gap: 0.5rem; padding: 0; list-style: none }
 .lightings li { margin: 0 }
+.lightings small, .pair small { text-wrap: balance }
 .lightings button {
   display: flex;
   align-items: center;
