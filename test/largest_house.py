@@ -1,6 +1,6 @@
 #!/usr/bin/env python3
 """Runs the built server with the sample, and with the largest house that it allows."""
-import json, os, subprocess, time, urllib.request, uuid
+import json, os, subprocess, time, urllib.error, urllib.request, uuid
 
 url = os.environ["URL"]
 browser = urllib.request.build_opener(
@@ -32,6 +32,21 @@ def check_sample():
     counted = sum(seat["tally"]["returned"] for seat in scenes[0]["seats"])
     assert counted == sum(show["forms"] for show in shows) > 0
 
+    # Last night's sheet is gone, and a code from README.md still adds a form to that show.
+    try:
+        call("shows/slips", show_id=shows[2]["booking"]["id"])
+        raise SystemExit("an ended show's sheet was given")
+    except urllib.error.HTTPError as refusal:
+        assert refusal.code == 403
+    call("questionnaire/send", code="SAMPLE-0001", sightings=[])
+    assert call("shows/list", production_id=sample)[2]["forms"] == shows[2]["forms"] + 1
+
+
+def check_longest_name():
+    [me] = call("people/list")
+    call("people/rename", id=me["id"], change={"was": me["name"], "now": "🎭" * 100})
+    assert call("account/me")["name"] == "🎭" * 100
+
 
 def check_largest_house():
     production = call("productions/add", details={"title": "Everything", "minutes": 600})
@@ -59,6 +74,7 @@ try:
     wait_until_serving()
     call("account/sign_in", **account)
     check_sample()
+    check_longest_name()
     check_largest_house()
 finally:
     server.terminate()
