@@ -15,7 +15,7 @@ NOTES.md has the rules, and who may do what.
 
 That needs Node 22.15 or later. Open http://127.0.0.1:8081/crew, sign in, and press "Load a sample production". Invite the others under Crew, and `stet run` prints their mail.
 
-To try the audience's side, load the sample, open http://127.0.0.1:8081/ and enter `SAMPLE-0001`, `SAMPLE-0002` or `SAMPLE-0003`. They're the codes for seats G1, G2 and G12 at the sample's show on the night before it was loaded, and each works once. They're the same in every copy of the app, so anyone who has read this can use them.
+To try the audience's side, load the sample, open http://127.0.0.1:8081/ and enter `SAMPLE-0001`, `SAMPLE-0002` or `SAMPLE-0003`. They're the codes for seats G1, G2 and G12 at the sample's show on the night before it was loaded, and each works once. They're the same in every copy of the app, so anyone who has read this can use them. A sample that an earlier release loaded doesn't have them.
 
 ## What's proved
 `stet prove --thorough` proves these. The proofs take Stet's store on trust, and don't say that a call never panics.
@@ -41,7 +41,7 @@ Of the audience's two calls (src/questionnaire.stet). These start from the code 
 
 Of who sees what (src/main.stet, src/access.stet, src/roles.stet and src/privacy.stet):
 - Just one function hands out saved forms, and it answers exactly the technicians and stage managers, as do the reports. The store's rules also look inside a new form, only to say whether it may be saved.
-- Just one function hands out saved codes. It answers exactly front of house and stage managers, until that show ends, so none of its codes works yet. The sheet of slips has each code beside its own seat, and none that works.
+- Just one function hands out saved codes. It answers exactly front of house and stage managers, until that show ends, so none of its codes works yet. The sheet of slips has each code beside its own seat, and none that works. Scheduling a show and loading the sample have their new codes in hand before saving them, and that they reply with just an id is only tested.
 - Neither of the audience's calls can reach those two functions.
 - What a saved form says makes no difference to a reply or a refusal from either of the audience's calls, or from the queries for one production, its scenes, its shows and their slips. That a form has come back isn't hidden. The list of productions is only tested, and a call that's added later needs a proof of its own.
 
@@ -64,7 +64,7 @@ Every save is checked for these, and is refused if it breaks one:
 - How a typed code is read and a saved one is printed, that every seat gets a slip, and that codes come from a fresh secret, apart from the sample's three.
 - The rest of a scene's report: each lighting's total for the whole house, its shows and changes, the notes, and where "Original lighting" leads. The totals, shows, notes and seats are compared with a model (src/season.tests) on generated seasons, with several seats, cut scenes, and withdrawn, planned and other scenes' changes, both directly and through the server.
 - What each screen sends and shows, against figures that were worked out by hand. That includes drawing each tally at its own seat, that only the Send button sends a form, and that a sent form leaves no sign on the device.
-- That a sheet that's left open loses its codes, even in a tab that's hidden or offline. Such a tab goes by its device's clock.
+- That a sheet that's left open loses its codes, even in a tab that's hidden or offline. Such a tab goes by its device's clock, and by the last end that it heard of.
 - That dates are Prague's and have their year, for readers abroad and around New Year.
 - That a show can't be scheduled in the past, and that a time that's free isn't refused.
 - That the lighting log shows each author's name as it is now, and that a stage manager can rename anyone.
