@@ -15,7 +15,9 @@ None.
 9. A scene is never removed, and its id never comes to mean another. Putting it in or cutting it makes no difference to a show that has begun.
 10. Apart from the sample's three, which are in README.md, the app never gives out a code that already works. From the moment that a show ends, no screen or reply has any of its codes, for any role.
 11. Nobody but a stage manager can change whose name stands beside a lighting change.
-12. People do only what this table allows.
+12. Where people sat never makes a verdict. No screen announces a fall unless some matched seat's own rate fell, or a rise unless one rose. A matched seat has a form under both lightings.
+13. Each side of a comparison counts exactly the forms of the shows that began under its own lighting. Lightings in between count on neither side.
+14. People do only what this table allows.
 
 | | Visitor | Front of house | Technician | Stage manager |
 |-|-|-|-|-|
@@ -53,7 +55,19 @@ None.
 - The lighting log has no limit on its number of entries.
 - The lighting form suggests the time now. Once a date or a time is entered, there or for a show, neither moves by itself.
 - Changes with no show between them are compared as one, since no audience saw them apart.
-- A comparison is between one lighting and the one just before it. It warns if either has under 20 forms. The house's rate only counts as changed if its whole percent has, but a seat's is compared exactly.
+- "Compare with" offers each of the scene's earlier lightings, and drives the comparison, the table of seats and its download. The comparison lists every change between the two, oldest first.
+- That choice is in the screen's address. The default is the lighting just before, which also applies if the choice is unknown, withdrawn or not earlier. Picking another lighting to look at goes back to the default.
+- The verdict weighs only the matched seats. For one with b forms before and a after, n = a + b, and s sightings in all, no change would give s × a / n sightings after, with variance a × b × s × (n − s) / (n² × (n − 1)). E and V are the sums of those, and O is those seats' sightings after. The headline is the first of these that applies:
+  1. A side has no forms, and it says which.
+  2. The matched seats have under 20 forms on either side: "Too few forms to tell".
+  3. Neither side has a sighting, from any seat: "Nobody was seen, before or after".
+  4. O is more than ½ + 2√V below or above E: "Seen less often" or "Seen more often".
+  5. "No clear change", with "Any difference may be chance."
+- Under 4 and 5, the comparison gives E to the nearest whole number, the matched seats' forms after, and O. Within a thousandth of a boundary, there or in 4, either answer is right.
+- When both sides have forms, the whole house's two rates are given too, counting every form. A single seat's rates are compared exactly.
+- A card on the overview gives the verdict of its scene's default comparison, or "No before and after yet" if there's no earlier lighting. Only "Seen less often" and "Seen more often" get an arrow and a color.
+- "Where it changed" has a line for each row, and then for the left and right halves of the house, where an odd row's middle seat is on the left. A line counts all of its seats, matched or not, and gets no verdict.
+- The two large diagrams name each seat, as the warning about unreported seats does. A lighting's dates stay on one line.
 - A withdrawn change stays in the log, and forms are judged as if it had never been made.
 - A production can be archived but not deleted, and its codes go on working.
 - The sample can only be loaded while there's no production.
