@@ -31,7 +31,7 @@ pub fn Tally.percent(self) -> Int? {
   nearest.clamp(1, 99)
 }
 
-// What a lighting change did to the rate of sightings.
+// What a lighting change did to one seat's rate of sightings.
 pub type Shift =
   | seen_less
   | seen_more
@@ -62,37 +62,6 @@ pub fn shift(before: Tally, after: Tally) -> Shift {
   // This compares the exact rates, which may round to the same percent.
   (was, is_now) = (before.spotted * after.returned, after.spotted * before.returned)
   if is_now < was { :seen_less } else if is_now > was { :seen_more } else { :seen_as_often }
-}
-
-// What to say of the whole house, beside its two percents.
-pub fn house_shift(before: Tally, after: Tally) -> Shift {
-  // A fall or a rise is announced exactly when a reader can see it in the figures.
-  claim if before.percent() is some(was) and after.percent() is some(is_now) {
-    (result is :seen_less) == (is_now < was) and (result is :seen_more) == (is_now > was)
-  }
-
-  claim result == shift(before, after)
-    or (result is :seen_as_often and shift(before, after) is :seen_less | :seen_more)
-
-  proof rounding_keeps_order(before, after)
-  proof rounding_keeps_order(after, before)
-  exact = shift(before, after)
-  is_rounded_away = exact is :seen_less | :seen_more and before.percent() == after.percent()
-  if is_rounded_away { :seen_as_often } else { exact }
-}
-
-proof fn rounding_keeps_order(low: Tally, high: Tally) {
-  claim if low.spotted * high.returned <= high.spotted * low.returned {
-    low.percent() is not some(lower) or high.percent() is not some(higher) or lower <= higher
-  }
-
-  if low.returned == 0 or high.returned == 0 { return }
-  if low.spotted * high.returned > high.spotted * low.returned { return }
-  lower = (200 * low.spotted + low.returned) / (2 * low.returned)
-  higher = (200 * high.spotted + high.returned) / (2 * high.returned)
-  prove (2 * lower - 1) * low.returned * high.returned <= 200 * low.spotted * high.returned
-  prove 200 * high.spotted * low.returned < (2 * higher + 1) * low.returned * high.returned
-  prove lower <= higher
 }
 
 fn of(spotted: Size, returned: Size) -> Tally { Tally { returned, spotted } }

@@ -8,19 +8,21 @@ import ./record { are_shows_of, Note, Period, PlayedShow, Record }
 import ./roles
 import ./scenes { ListedScene }
 import ./state { State }
+import ./verdict { judge, Verdict }
 
 // A seat's forms under one lighting, and under the lighting that came just before it.
 pub data SeatResult { key seat: Seat, tally: Tally, before: Tally }
 
 pub data Lighting { period: Period, total: Tally }
 
-// `lightings` is oldest first. `seats` and `notes` are for the one at `position`.
+// `lightings` is oldest first. `seats`, `verdict` and `notes` are for the one at `position`.
 pub data SceneReport {
   scene: ListedScene,
   seating: Seating,
   lightings: List<Lighting>,
   position: Int,
   seats: List<SeatResult>,
+  verdict: Verdict,
   notes: List<Note>,
 }
 
@@ -50,6 +52,7 @@ export query of_scene(
   proof record.agrees(subject, shows, log)
   proof record.position_agrees(subject, shows, log, lighting)
   position = record.position_of(lighting)
+  seats = seat_results(record, position, production.seating)
   report = SceneReport {
     scene: scenes.listed(scene),
     seating: production.seating,
@@ -58,7 +61,8 @@ export query of_scene(
       total: total(record.tallies(period).values()),
     }),
     position,
-    seats: seat_results(record, position, production.seating),
+    seats,
+    verdict: judge(seats),
     notes: record.notes_in(record.periods[position]),
   }
 
@@ -68,7 +72,8 @@ export query of_scene(
   report
 }
 
-pub data SceneSummary { scene: ListedScene, seats: List<SeatResult> }
+// There's no `verdict` if there's no earlier lighting to compare with.
+pub data SceneSummary { scene: ListedScene, seats: List<SeatResult>, verdict: Verdict? }
 pub data Overview { seating: Seating, scenes: List<SceneSummary> }
 
 // Each scene under the lighting that's in force. One that's cut comes last, if it was ever played.
@@ -100,7 +105,12 @@ export query overview(user: User, db: State, now: Now, production_id: Text) -> O
     .map(scene => {
       record = Record(scene, shows, log, now)
       seats = seat_results(record, record.periods.size - 1, production.seating)
-      summary = SceneSummary { scene: scenes.listed(scene), seats }
+      summary = SceneSummary {
+        scene: scenes.listed(scene),
+        seats,
+        verdict: if record.periods.size > 1 { judge(seats) } else { none },
+      }
+
       spec subject = Subject { db, production_id, scene, now }
       proof record.agrees(subject, shows, log)
       prove are_results(

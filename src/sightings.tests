@@ -339,11 +339,8 @@ test "the log leads to a change's before and after, which marks the silent seats
   play(() => {
     tab = technician().open_tab("/crew/{play_faust(manager())}/lighting")
     tab.click("Fish, before and after Drape")
-    expect tab.texts(css(".verdict > *")) == [
-      "Sightings fell from 60% to 40%",
-      "Counting just the 2 seats that reported both times: 50% before, and 67% after.",
-      "There are under 20 forms on one side, so this may be chance.",
-    ]
+    expect tab.texts(css(".verdict > *"))
+      == ["Too few forms to tell", "Whole house: 60% before, 40% after."]
     expect tab.texts(css(".pair b")) == ["Before: 3 of 5 forms", "After: 2 of 5 forms"]
     expect tab.count(css("[aria-label=Before] .glaring[aria-label='A2: 1 of 1 form']")) == 1
     expect tab.count(css("[aria-label=After] .unreported[aria-label='A2: no reports']")) == 1
@@ -371,12 +368,17 @@ test "new changes are compared with the lighting just before them, and get no cr
     tab = boss.open_tab("/crew/{faust}/scenes/{fish}?tab=compare")
     expect tab.texts(css(".lightings b")) == ["Tubes + Gauze", "Drape", "Original lighting"]
     expect tab.texts(css(".verdict > *")) == [
-      "No forms have come back since this change",
+      "No forms have come back under this lighting",
       "No show came between these 2 changes, so they're judged together.",
     ]
     expect tab.texts(css(".pair b")) == ["Before: 2 of 5 forms", "After: no reports"]
     expect seat_texts(tab, ".shifts") == ["→?", "?", "→?", "→?", "?"]
     expect tab.has_text(css(".alert"), "nobody has reported from them since: A1, B1.")
+    tab.click("Scenes")
+    expect tab.texts(css(".scene-cards li:first-child .trend p")) == [
+      "No forms have come back under this lighting",
+      "It was 40% before the last lighting change.",
+    ]
   })
 }
 
@@ -403,7 +405,7 @@ test "the table and its download have each seat's figures, and no rate without a
   })
 }
 
-test "the overview has each scene's rate now, and how the last change moved it" with test_tabs {
+test "the overview has each scene's rate now, and the verdict on its last change" with test_tabs {
   play(() => {
     boss = manager()
     faust = play_faust(boss)
@@ -422,9 +424,11 @@ test "the overview has each scene's rate now, and how the last change moved it" 
       "1 of 2 forms · 3 seats unreported",
       "0 of 10 forms · 1 seat unreported",
     ]
-    expect tab.texts(css(".trend")) == [
-      "▼ Down from 60% before the last lighting change",
-      "▲ Up from 0% before the last lighting change",
+    expect tab.texts(css(".trend p")) == [
+      "Too few forms to tell",
+      "Whole house: 60% before, 40% after.",
+      "Too few forms to tell",
+      "Whole house: 0% before, 50% after.",
       "No before and after yet",
     ]
     expect ["hot", "glaring", "clear", "unreported"].map(
@@ -450,10 +454,11 @@ test "the overview claims no improvement that the comparison doesn't" with test_
     }
 
     tab = boss.open_tab("/crew/{faust}/scenes/{fish}?tab=compare")
-    expect tab.is_visible("Sightings stayed at about 8%")
+    said: List<Text> = ["Too few forms to tell", "Whole house: 8% before, 8% after."]
+    expect tab.texts(css(".verdict > *")) == said
     tab.click("Scenes")
     expect tab.texts(css(".rate-chip"))[0] == "8%"
-    expect tab.texts(css(".trend"))[0] == "It was 8% before the last lighting change"
+    expect tab.texts(css(".trend p"))[..2] == said
   })
 }
 

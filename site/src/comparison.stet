@@ -1,15 +1,14 @@
 // A scene's sightings before and after a lighting change.
 import extra/zoomable { Zoomable }
 import ../../share/seating { Seat, Seating }
-import ../../share/tally { house_shift, Shift, shift, Tally, total }
+import ../../share/tally { shift, Tally }
 import ../../src/sightings { Lighting, SceneReport, SeatResult }
+import ../../src/verdict { Verdict }
 import ./lighting_picker { period_title, shows_text }
-import ./rates { forms_text, RateLegend, RateSeat, rate_text }
+import ./rates { forms_text, RateLegend, RateSeat }
 import ./shifts { ShiftLegend, ShiftSeat }
 import ./seat_map { SeatMap }
-
-// With fewer forms than this on either side, the verdict comes with a warning.
-const enough_forms = 20
+import ./verdicts { explanation, headline, whole_house }
 
 pub view Comparison(report: SceneReport) {
   if report.position == 0 {
@@ -21,7 +20,7 @@ pub view Comparison(report: SceneReport) {
 
   (before, after) = (report.lightings[report.position - 1], report.lightings[report.position])
 
-  <Verdict before={before.total} after={after} seats={report.seats}/>
+  <Finding verdict={report.verdict} before={before.total} after={after}/>
   <figure class="house">
     <div class="pair">
       <Side
@@ -42,54 +41,20 @@ pub view Comparison(report: SceneReport) {
   <ShiftMap seating={report.seating} seats={report.seats}/>
 }
 
-view Verdict(before: Tally, after: Lighting, seats: List<SeatResult>) {
-  live overall = house_shift(before, after.total)
-  live fewest = min(before.returned, after.total.returned)
-
+view Finding(verdict: Verdict, before: Tally, after: Lighting) {
   <div class="verdict">
-    <h3>{headline(@overall, rate_text(before), rate_text(after.total))}</h3>
-    if @fewest > 0 { <SameSeats seats={seats}/> }
-    if 0 < @fewest < enough_forms {
-      <p class="warning">
-        "There are under {enough_forms} forms on one side, so this may be chance."
-      </p>
+    <h3>{headline(verdict)}</h3>
+    if verdict is :unclear(_) { <p>"Any difference may be chance."</p> }
+    if verdict is :seen_less(evidence) | :seen_more(evidence) | :unclear(evidence) {
+      <p>{explanation(evidence)}</p>
     }
+    if whole_house(before, after.total) is some(rates) { <p class="muted">{rates}</p> }
     if after.period.changes.size > 1 {
       <p class="muted">
         "No show came between these {after.period.changes.size} changes, so they're judged together."
       </p>
     }
   </div>
-}
-
-fn headline(overall: Shift, was: Str, is_now: Str) -> Text {
-  match overall {
-    :seen_less => "Sightings fell from {was} to {is_now}"
-    :seen_more => "Sightings rose from {was} to {is_now}"
-    :seen_as_often => "Sightings stayed at about {is_now}"
-    :never_seen => "Nobody was seen, before or after"
-    :unreported_since => "No forms have come back since this change"
-    :unreported_before => "No forms came back under the lighting before this change"
-    :unreported => "No forms have come back, before or after"
-  }
-}
-
-expect headline(:seen_more, "5%", "9%") == "Sightings rose from 5% to 9%"
-expect headline(:seen_as_often, "18%", "18%") == "Sightings stayed at about 18%"
-
-// The overall rate can move just because forms came from other seats, so this leaves those out.
-view SameSeats(seats: List<SeatResult>) {
-  live both = seats.filter(it => it.before.returned > 0 and it.tally.returned > 0)
-  live was = rate_text(total(@both.map(it => it.before)))
-  live is_now = rate_text(total(@both.map(it => it.tally)))
-
-  <p class="muted">
-    if @both.is_empty() {
-      "No seat has reported both before and after, so the difference may come from where people sat."
-    } else {
-      "Counting just the {@both.size.with_noun("seat", "seats")} that reported both times: {@was} before, and {@is_now} after."
-    }
-  </p>
 }
 
 view Side(title: Str, lighting: Lighting, seating: Seating, tallies: Map<Seat, Tally>) {

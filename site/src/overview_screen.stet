@@ -1,11 +1,13 @@
 // Every scene of a production at a glance, under the lighting that's in force.
 import ../../share/seating { Seating }
-import ../../share/tally { house_shift, Tally, total }
+import ../../share/tally { Tally, total }
 import ../../src/account
 import ../../src/sightings { SceneSummary }
+import ../../src/verdict { Verdict }
 import ./production_layout { InProduction }
 import ./rates { forms_text, heat, RateLegend, rate_text }
 import ./seat_map { SeatMap, SeatShape }
+import ./verdicts { headline, whole_house }
 
 view OverviewScreen(production_id: Text) at "/crew/{production_id}" in InProduction {
   live me = await Server.account.me()
@@ -66,19 +68,22 @@ view SceneCard(production_id: Text, seating: Seating, summary: SceneSummary) {
         }
       </SeatMap>
     </div>
-    <Trend before={total(summary.seats.map(it => it.before))} after={@overall}/>
+    <Trend verdict={summary.verdict} before={total(summary.seats.map(it => it.before))} after={@overall}/>
   </li>
 }
 
-view Trend(before: Tally, after: Tally) {
-  live was = "{rate_text(before)} before the last lighting change"
-
-  <p class="trend">
-    match house_shift(before, after) {
-      :seen_less => <span class="success">"▼ Down from {@was}"</span>
-      :seen_more => <span class="danger">"▲ Up from {@was}"</span>
-      :seen_as_often | :never_seen | :unreported_since => <span class="muted">"It was {@was}"</span>
-      :unreported_before | :unreported => <span class="muted">"No before and after yet"</span>
+view Trend(verdict: Verdict?, before: Tally, after: Tally) {
+  <div class="trend">
+    match verdict {
+      none => <p class="muted">"No before and after yet"</p>
+      some(found) if found is :seen_less(_) => <p class="success">"▼ {headline(found)}"</p>
+      some(found) if found is :seen_more(_) => <p class="danger">"▲ {headline(found)}"</p>
+      some(found) => <p class="muted">{headline(found)}</p>
     }
-  </p>
+    if whole_house(before, after) is some(rates) {
+      <p class="muted">{rates}</p>
+    } else if before.returned > 0 {
+      <p class="muted">"It was {rate_text(before)} before the last lighting change."</p>
+    }
+  </div>
 }

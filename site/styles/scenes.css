@@ -57,4 +57,5 @@
 .scene-cards .row { flex-wrap: nowrap; align-items: start }
 .scene-cards .seat-map text { display: none }
 .cards h2 { font-family: var(--font-heading) }
-.trend { font-size: 0.85rem }
+.trend { min-height: 2lh; font-size: 0.85rem }
+.trend p { margin: 0 }

@@ -1,0 +1,190 @@
+// What a technician reads when comparing two lightings, against figures worked out by hand.
+import calls { Edit }
+import test_tabs { BrowserTab, css }
+import server/scenarios { wait }
+import ../share/seating { Rows, Seating }
+import ./account { manager }
+import ./lighting { log_change }
+import ./main { play }
+import ./people { technician }
+import ./productions
+import ./questionnaire { report }
+import ./sample
+import ./scenes { add_faust, fish }
+import ./shows { add_show }
+
+with scenarios
+
+// `changes` has the id of the one before each show but the first.
+data Run { production_id: Text, shows: List<Text>, changes: List<Text> }
+
+// Plays Faust once under each of that many lightings. No form has come back yet.
+fn play_run(rows: Rows, lightings: Int) -> Run {
+  boss = manager()
+  id = add_faust(boss)
+  seating = boss.send(Server.productions.seating_of(id))
+  _ = boss.send(Server.productions.change_seating(id, Edit.of(seating, Seating {
+    rows,
+    has_aisle: false,
+  })))
+
+  shows = List.filled_by(lightings, night => add_show(boss, id, night + 1))
+  wait(24h * lightings)
+  changes =
+    List.filled_by(lightings - 1, index => log_change(boss, id, "Fix {index + 1}", index + 2))
+  Run { production_id: id, shows, changes }
+}
+
+// The row's first `returned` seats report, and the first `spotted` of them tick the fish.
+fn report_row(show_id: Str, row: Str, spotted: Int, returned: Int) {
+  for number in 1..=returned {
+    report(show_id, "{row}{number}", if number <= spotted { [fish] } else { [] })
+  }
+}
+
+fn Run.address(self) -> Text { "/crew/{@production_id}/scenes/{fish}?tab=compare" }
+
+fn verdict(tab: BrowserTab) -> List<Text> { tab.texts(css(".verdict > *")) }
+
+// The verdict on the fish's card, with its color if it has one.
+fn Run.card(self) -> Text {
+  tab = manager().open_tab("/crew/{@production_id}")
+  trend = ".scene-cards li:first-child .trend"
+  colors = ["success", "danger"].filter(color => tab.count(css("{trend} .{color}")) > 0)
+  words = tab.texts(css("{trend} p"))[0]
+  tab.close()
+  if colors.is_empty() { words } else { "{words} ({colors.join(", ")})" }
+}
+
+const may_be_chance = "Any difference may be chance."
+
+fn explained(expected: Int, forms: Int, observed: Int) -> Text {
+  "Had nothing changed, about {expected} of the {forms} forms from seats that reported both times would have spotted someone. {observed} did."
+}
+
+test "the sample has two scenes that are seen less often, and one that's seen more" with test_tabs {
+  set_time_limit(2m)
+  play(() => {
+    tab = technician().open_tab("/crew/{manager().send(Server.sample.load())}")
+    expect tab.texts(css(".trend p:first-child")) == [
+      "No before and after yet",
+      "▼ Seen less often",
+      "▼ Seen less often",
+      "▲ Seen more often",
+      "No before and after yet",
+      "No before and after yet",
+    ]
+    expect tab.texts(css(".trend .success")) == ["▼ Seen less often", "▼ Seen less often"]
+    expect tab.texts(css(".trend .danger")) == ["▲ Seen more often"]
+
+    tab.click("The Golem")
+    tab.click("Before and after")
+    expect verdict(tab)[..2] == ["Seen more often", explained(28, 192, 67)]
+    tab.click("Scenes")
+    tab.click("Under the Vltava")
+    tab.click("Before and after")
+    expect verdict(tab)
+      == ["Seen less often", explained(14, 115, 3), "Whole house: 18% before, 3% after."]
+  })
+}
+
+test "one late form can take a fall beyond chance" with test_tabs {
+  play(() => {
+    run = play_run([21], 2)
+    report_row(run.shows[0], "A", 5, 20)
+    report_row(run.shows[1], "A", 0, 21)
+    tab = technician().open_tab(run.address())
+
+    // E is 2.5, which may be rounded either way.
+    expect [2, 3].any(
+      expected => verdict(tab) == [
+        "No clear change",
+        may_be_chance,
+        explained(expected, 20, 0),
+        "Whole house: 25% before, 0% after.",
+      ]
+    )
+    expect run.card() == "No clear change"
+
+    report(run.shows[0], "A21", [fish])
+    wait(3s)
+    expect verdict(tab)
+      == ["Seen less often", explained(3, 21, 0), "Whole house: 29% before, 0% after."]
+    expect run.card() == "▼ Seen less often (success)"
+  })
+}
+
+// Row A sees someone and row B doesn't. After the change, only row A is sold.
+fn sell_the_front_row(spotted_after: Int) -> Run {
+  run = play_run([20, 20], 2)
+  report_row(run.shows[0], "A", 20, 20)
+  report_row(run.shows[0], "B", 0, 20)
+  report_row(run.shows[1], "A", spotted_after, 20)
+  run
+}
+
+test "selling only the front row is no rise" with test_tabs {
+  play(() => {
+    run = sell_the_front_row(20)
+    tab = technician().open_tab(run.address())
+    expect verdict(tab) == [
+      "No clear change",
+      may_be_chance,
+      explained(20, 20, 20),
+      "Whole house: 50% before, 100% after.",
+    ]
+    expect run.card() == "No clear change"
+  })
+}
+
+test "selling only the front row hides no fall" with test_tabs {
+  play(() => {
+    run = sell_the_front_row(12)
+    expect verdict(technician().open_tab(run.address()))
+      == ["Seen less often", explained(16, 20, 12), "Whole house: 50% before, 60% after."]
+    expect run.card() == "▼ Seen less often (success)"
+  })
+}
+
+test "nineteen matched forms are too few, and twenty are enough" with test_tabs {
+  play(() => {
+    run = play_run([20], 2)
+    report_row(run.shows[0], "A", 20, 20)
+    report_row(run.shows[1], "A", 0, 19)
+    (tab, house) = (technician().open_tab(run.address()), "Whole house: 100% before, 0% after.")
+    expect verdict(tab) == ["Too few forms to tell", house]
+    expect run.card() == "Too few forms to tell"
+    report(run.shows[1], "A20", [])
+    wait(3s)
+    expect verdict(tab) == ["Seen less often", explained(10, 20, 0), house]
+  })
+}
+
+test "with no seat in common there are too few forms, whatever they spotted" with test_tabs {
+  play(() => {
+    (run, was, is_now) = (play_run([20, 20], 2), each(0, 20), each(0, 20))
+    report_row(run.shows[0], "A", was, 20)
+    report_row(run.shows[1], "B", is_now, 20)
+    expect verdict(technician().open_tab(run.address()))
+      == ["Too few forms to tell", "Whole house: {5 * was}% before, {5 * is_now}% after."]
+    expect run.card() == "Too few forms to tell"
+  })
+}
+
+test "the comparison and the card say which side has no forms, or that nobody was seen"
+    with test_tabs {
+  play(() => {
+    run = play_run([20], 2)
+    tab = technician().open_tab(run.address())
+    expect verdict(tab) == ["No forms have come back, before or after"]
+      and run.card() == verdict(tab)[0]
+    report_row(run.shows[1], "A", 0, 20)
+    wait(3s)
+    expect verdict(tab) == ["No forms came back under the earlier lighting"]
+      and run.card() == verdict(tab)[0]
+    report_row(run.shows[0], "A", 0, 20)
+    wait(3s)
+    expect verdict(tab) == ["Nobody was seen, before or after", "Whole house: 0% before, 0% after."]
+    expect run.card() == verdict(tab)[0]
+  })
+}
