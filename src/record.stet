@@ -110,6 +110,14 @@ pub fn Record.position_of(self, id: Str) -> Int {
     else @periods.size - 1
 }
 
+// The position of the period to compare the one at `position` with. That's where `id` leads if it's
+// earlier, and otherwise the one just before. An unknown id leads to the last, so it never is.
+pub fn Record.position_before(self, position: Int, id: Str) -> Int? {
+  if position == 0 { return none }
+  chosen = @position_of(id)
+  if chosen < position { chosen } else { position - 1 }
+}
+
 pub fn Record.tallies(self, period: Period) -> Map<Seat, Tally> {
   claim every seat: Seat {
     @is_tally(result.get(seat) else Tally {}, seat, period.moment)

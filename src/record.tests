@@ -50,6 +50,18 @@ test "another scene's change, or a withdrawn one, starts no period" {
   expect outline(Record(fish(), shows_at([10, 20]), log, hour(40))) == [": 2"]
 }
 
+test "a period is compared with any earlier one, by its own id or by any of its changes" {
+  log = [logged("a", 5), logged("b", 15), logged("c", 16), logged("d", 25), logged("e", 35)]
+  record = Record(fish(), shows_at([10, 20, 30]), log, hour(40))
+  expect outline(record) == ["a: 1", "b+c: 1", "d: 1", "e: 0"]
+
+  // No show was played under the original lighting, so it can't be chosen.
+  expect ["a", "b", "c", "d", "e", "original", ""].map(id => record.position_before(3, id))
+    == [0, 1, 1, 2, 2, 2, 2]
+  expect ["a", "b", "d"].map(id => record.position_before(1, id)) == [0, 0, 0]
+  expect record.position_before(0, "a") is none
+}
+
 test "a scene that has never been played has just the lighting that's in force" {
   expect outline(Record(fish(), [], [], hour(40))) == [": 0"]
   expect outline(Record(fish(), shows_at([-5]), [logged("a", 15)], hour(40))) == ["a: 0"]
@@ -132,6 +144,10 @@ fn compare_with_model(season: Season) {
     expect period.shows == expected[position].days.map(hour)
     expect record.notes_in(period).map(note => note.text) == expected[position].notes
     expect record.position_of(period.id) == position
+    expect record.position_before(position, "original") == season.compared_with(position, none)
+    for index, change in season.changes {
+      expect record.position_before(position, "{index}") == season.compared_with(position, change)
+    }
   }
 
   for index, change in season.changes {

@@ -128,5 +128,23 @@ pub fn Season.position_after(self, change: SeasonChange) -> Int {
   if change.relights_fish() and first is some(position) { position } else { lightings.size - 1 }
 }
 
+// What the lighting at `position` is compared with, if the address names that change, or else the
+// original lighting. The one just before stands in for any that's unknown, withdrawn or not
+// earlier.
+pub fn Season.compared_with(self, position: Int, change: SeasonChange?) -> Int? {
+  if position == 0 { return none }
+  earlier = @lightings()[..position]
+  named = match change {
+    none => earlier.find(0)
+    some(it) if it.relights_fish() =>
+      earlier.find_where(lighting => lighting >= @lighting_on(it.day))
+    else => none
+  }
+
+  named else position - 1
+}
+
 expect busy_season().expected().map(it => it.days) == [[1, 2], [3, 4], [8, 9], []]
 expect busy_season().changes.map(it => busy_season().position_after(it)) == [2, 3, 1, 3, 3, 3, 2]
+expect busy_season().changes.map(it => busy_season().compared_with(3, it)) == [2, 2, 1, 2, 2, 2, 2]
+expect [0, 1, 3].map(position => busy_season().compared_with(position, none)) == [none, 0, 0]

@@ -10,23 +10,26 @@ import ./scenes { ListedScene }
 import ./state { State }
 import ./verdict { judge, Verdict }
 
-// A seat's forms under one lighting, and under the lighting that came just before it.
+// A seat's forms under one lighting, and under the earlier one that it's compared with.
 pub data SeatResult { key seat: Seat, tally: Tally, before: Tally }
 
 pub data Lighting { period: Period, total: Tally }
 
-// `lightings` is oldest first. `seats`, `verdict` and `notes` are for the one at `position`.
+// `lightings` is oldest first. `seats`, `verdict` and `notes` are for the one at `position`, which
+// is compared with the one at `earlier`, if any came before it.
 pub data SceneReport {
   scene: ListedScene,
   seating: Seating,
   lightings: List<Lighting>,
   position: Int,
+  earlier: Int?,
   seats: List<SeatResult>,
   verdict: Verdict,
   notes: List<Note>,
 }
 
 // `lighting` is the id of a period or of a change, or "" for the lighting that's in force.
+// `compare_with` is another such id, or "" for the lighting just before that one.
 export query of_scene(
   user: User,
   db: State,
@@ -34,13 +37,20 @@ export query of_scene(
   production_id: Text,
   scene_id: Int,
   lighting: Text,
+  compare_with: Text = "",
 ) -> SceneReport {
   claim succeeds
     == (may_see(user) and db.productions.row(production_id) is some(it) and it.has_scene(scene_id))
   claim if succeeds {
     db.productions.row(production_id) is some(production)
       and production.scenes.first_where(it => it.id == scene_id) is some(scene)
-      and is_report(Subject { db, production_id, scene, now }, production.seating, lighting, result)
+      and is_report(
+        Subject { db, production_id, scene, now },
+        production.seating,
+        lighting,
+        compare_with,
+        result,
+      )
   }
 
   production = access.production(db, user, production_id, :see_sightings)
@@ -51,8 +61,10 @@ export query of_scene(
   spec subject = Subject { db, production_id, scene, now }
   proof record.agrees(subject, shows, log)
   proof record.position_agrees(subject, shows, log, lighting)
+  proof record.position_agrees(subject, shows, log, compare_with)
   position = record.position_of(lighting)
-  seats = seat_results(record, position, production.seating)
+  earlier = record.position_before(position, compare_with)
+  seats = seat_results(record, position, earlier, production.seating)
   report = SceneReport {
     scene: scenes.listed(scene),
     seating: production.seating,
@@ -61,6 +73,7 @@ export query of_scene(
       total: total(record.tallies(period).values()),
     }),
     position,
+    earlier,
     seats,
     verdict: judge(seats),
     notes: record.notes_in(record.periods[position]),
@@ -68,7 +81,7 @@ export query of_scene(
 
   spec moments = record.periods.map(period => period.moment)
   prove identical(report.lightings.map(it => it.period.moment), moments)
-  prove are_results(subject, report.seating, moments, position, report.seats)
+  prove are_results(subject, report.seating, moments, position, earlier, report.seats)
   report
 }
 
@@ -104,11 +117,13 @@ export query overview(user: User, db: State, now: Now, production_id: Text) -> O
     .sorted_by(scene => scene.is_cut())
     .map(scene => {
       record = Record(scene, shows, log, now)
-      seats = seat_results(record, record.periods.size - 1, production.seating)
+      position = record.periods.size - 1
+      earlier: Int? = if position > 0 { position - 1 } else { none }
+      seats = seat_results(record, position, earlier, production.seating)
       summary = SceneSummary {
         scene: scenes.listed(scene),
         seats,
-        verdict: if record.periods.size > 1 { judge(seats) } else { none },
+        verdict: if earlier is none { none } else { judge(seats) },
       }
 
       spec subject = Subject { db, production_id, scene, now }
@@ -117,7 +132,8 @@ export query overview(user: User, db: State, now: Now, production_id: Text) -> O
         subject,
         production.seating,
         record.periods.map(period => period.moment),
-        record.periods.size - 1,
+        position,
+        earlier,
         summary.seats,
       )
       prove is_summary(subject, production.seating, summary)
@@ -137,23 +153,28 @@ fn played_shows(db: State, user: User, now: Moment, production_id: Str) -> List<
 }
 
 // This lists every seat, including those that nobody has reported from.
-fn seat_results(record: Record, position: Int, seating: Seating) -> List<SeatResult> {
+fn seat_results(
+  record: Record,
+  position: Int,
+  earlier: Int?,
+  seating: Seating,
+) -> List<SeatResult> {
   claim result.map(it => it.seat) == seating.seats()
   claim every it in result {
     record.is_tally(it.tally, it.seat, record.periods[position].moment)
-      and if position > 0 {
-        record.is_tally(it.before, it.seat, record.periods[position - 1].moment)
+      and if earlier is some(index) {
+        record.is_tally(it.before, it.seat, record.periods[index].moment)
       } else {
         it.before == Tally {}
       }
   }
 
   tallies = record.tallies(record.periods[position])
-  earlier = if position > 0 { record.tallies(record.periods[position - 1]) } else { Map() }
+  before = if earlier is some(index) { record.tallies(record.periods[index]) } else { Map() }
   seating.seats().map(seat => SeatResult {
     seat,
     tally: tallies.get(seat) else Tally {},
-    before: earlier.get(seat) else Tally {},
+    before: before.get(seat) else Tally {},
   })
 }
 
@@ -161,36 +182,45 @@ fn seat_results(record: Record, position: Int, seating: Seating) -> List<SeatRes
 
 spec fn may_see(user: User) -> Bool { roles.with_rank(user.role) is :technician | :stage_manager }
 
-spec fn is_report(subject: Subject, seating: Seating, lighting: Text, report: SceneReport) -> Bool {
+spec fn is_report(
+  subject: Subject,
+  seating: Seating,
+  lighting: Text,
+  compare_with: Text,
+  report: SceneReport,
+) -> Bool {
   moments = report.lightings.map(it => it.period.moment)
   (report.scene.id, report.seating) == (subject.scene.id, seating)
     and subject.are_lightings(moments)
     and subject.leads_to(lighting, moments, report.position)
-    and are_results(subject, seating, moments, report.position, report.seats)
+    and subject.compares_with(compare_with, moments, report.position, report.earlier)
+    and are_results(subject, seating, moments, report.position, report.earlier, report.seats)
 }
 
 spec fn is_summary(subject: Subject, seating: Seating, summary: SceneSummary) -> Bool {
   summary.scene.id == subject.scene.id and any periods: List<Period> {
     moments = periods.map(period => period.moment)
+    earlier: Int? = if moments.size > 1 { moments.size - 2 } else { none }
     subject.are_lightings(moments)
-      and are_results(subject, seating, moments, moments.size - 1, summary.seats)
+      and are_results(subject, seating, moments, moments.size - 1, earlier, summary.seats)
   }
 }
 
-// Each seat has its forms under the lighting at `position`, and under the one just before it.
+// Each seat has its forms under the lighting at `position`, and under the one at `earlier`.
 spec fn are_results(
   subject: Subject,
   seating: Seating,
   moments: [Moment],
   position: Int,
+  earlier: Int?,
   results: [SeatResult],
 ) -> Bool {
   0 <= position < moments.size
     and results.map(it => it.seat) == seating.seats()
     and every it in results {
       subject.is_tally(it.tally, it.seat, moments[position])
-        and if position > 0 {
-          subject.is_tally(it.before, it.seat, moments[position - 1])
+        and if earlier is some(index) {
+          0 <= index < position and subject.is_tally(it.before, it.seat, moments[index])
         } else {
           it.before == Tally {}
         }

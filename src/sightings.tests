@@ -8,7 +8,7 @@ import ./productions { add_production }
 import ./questionnaire { report }
 import ./scene { Wording }
 import ./scenes { add_faust, clock, fish, moon }
-import ./season { busy_season, Expected, Season, seats, today }
+import ./season { busy_season, Expected, Season, SeasonChange, seats, today }
 import ./shows { add_show, at, code_of, latest, march, slip_at }
 import ./state { Sighting }
 
@@ -184,13 +184,13 @@ fn one_show_a_night(season: Season) -> Season {
 }
 
 // Nobody reports from B2 and B3, which are listed all the same.
-fn expected_seats(expected: [Expected], position: Int) -> List<(Text, Tally, Tally)> {
+fn expected_seats(expected: [Expected], position: Int, earlier: Int) -> List<(Text, Tally, Tally)> {
   List.filled_by(
     5,
     place => (
       ["A1", "A2", "B1", "B2", "B3"][place],
       expected[position].tallies.get(place) else Tally {},
-      expected.get(position - 1)?.tallies.get(place) else Tally {},
+      expected.get(earlier)?.tallies.get(place) else Tally {},
     ),
   )
 }
@@ -199,7 +199,7 @@ fn listed_seats(results: [SeatResult]) -> List<(Text, Tally, Tally)> {
   results.map(it => (it.seat.label(), it.tally, it.before))
 }
 
-test "the server's reports agree with the model, whichever change is chosen" (
+test "the server's reports agree with the model, whichever two lightings are chosen" (
   season: Season,
   decoy: Season,
 ) {
@@ -224,7 +224,7 @@ fn compare_with_model(drawn: Season, decoy: Season) {
     for (id, position) in choices {
       shown = boss.send(Server.sightings.of_scene(faust, fish, id))
       expect shown.position == position
-      expect listed_seats(shown.seats) == expected_seats(expected, position)
+      expect listed_seats(shown.seats) == expected_seats(expected, position, position - 1)
       expect shown.notes.map(note => note.text) == expected[position].notes
       expect shown.lightings.map(
         it => (it.period.shows.size, Int(it.total.spotted), Int(it.total.returned))
@@ -238,9 +238,23 @@ fn compare_with_model(drawn: Season, decoy: Season) {
         )
     }
 
+    var others: List<(Text, SeasonChange?)> = [("original", none)]
+    for index, id in change_ids { others.push((id, season.changes[index])) }
+
+    for position, lighting in boss.send(Server.sightings.of_scene(faust, fish, "")).lightings {
+      for (id, change) in others {
+        shown =
+          boss.send(Server.sightings.of_scene(faust, fish, lighting.period.id, compare_with: id))
+        earlier = season.compared_with(position, change)
+        expect shown.earlier == earlier
+        expect listed_seats(shown.seats) == expected_seats(expected, position, earlier else -1)
+      }
+    }
+
     card = boss.send(Server.sightings.overview(faust)).scenes.first_where(it => it.scene.id == fish)
     if season.asked_on(today).has(fish) or expected.any(it => not it.days.is_empty()) {
-      expect card.map(it => listed_seats(it.seats)) == expected_seats(expected, expected.size - 1)
+      expect card.map(it => listed_seats(it.seats))
+        == expected_seats(expected, expected.size - 1, expected.size - 2)
     } else {
       expect card is none
     }
