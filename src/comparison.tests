@@ -1,17 +1,17 @@
 // What a technician reads when comparing two lightings, against figures worked out by hand.
 import calls { Edit }
-import test_tabs { BrowserTab, css }
+import test_tabs { BrowserTab, css, open_tab }
 import server/scenarios { wait }
 import ../share/seating { Rows, Seating }
 import ./account { manager }
 import ./lighting { log_change }
 import ./main { play }
-import ./people { technician }
+import ./people { technician, usher }
 import ./productions
 import ./questionnaire { report }
 import ./sample
 import ./scenes { add_faust, fish }
-import ./shows { add_show }
+import ./shows { add_show, at }
 
 with scenarios
 
@@ -186,5 +186,164 @@ test "the comparison and the card say which side has no forms, or that nobody wa
     wait(3s)
     expect verdict(tab) == ["Nobody was seen, before or after", "Whole house: 0% before, 0% after."]
     expect run.card() == verdict(tab)[0]
+  })
+}
+
+// ## Choosing what to compare with
+
+fn changes(tab: BrowserTab) -> List<Text> { tab.texts(css(".changes li span")) }
+fn sides(tab: BrowserTab) -> List<Text> { tab.texts(css(".pair b")) }
+fn choices(tab: BrowserTab) -> List<Text> { tab.texts(css(".compare-with option")) }
+
+test "the sample's fish is compared with its original lighting, at an address that can be shared"
+    with test_tabs {
+  set_time_limit(2m)
+  play(() => {
+    tab = technician("Tom").open_tab("/crew/{manager().send(Server.sample.load())}")
+    tab.click("Under the Vltava")
+    tab.click("Before and after")
+    expect choices(tab) == ["Dimmed the left UV cannon to 60%", "Original lighting"]
+    expect sides(tab) == ["Before: 45 of 254 forms", "After: 3 of 117 forms"]
+    expect changes(tab) == ["Fitted barn doors to the left cannon"]
+
+    tab.type("Compare with", "Original lighting")
+    for reader in [tab, technician("Tess").open_tab(tab.address())] {
+      expect reader.value("Compare with") == "original"
+      expect sides(reader) == ["Before: 115 of 284 forms", "After: 3 of 117 forms"]
+      expect changes(reader)
+        == ["Dimmed the left UV cannon to 60%", "Fitted barn doors to the left cannon"]
+      expect verdict(reader)
+        == ["Seen less often", explained(30, 117, 3), "Whole house: 40% before, 3% after."]
+      expect reader.has_text(
+        css(".alert"),
+        "since the last of these changes: C3, C4, D6, E2, E11, F8, F9, G6.",
+      )
+    }
+
+    expect usher().open_tab(tab.address()).count(css(".refusal")) == 1
+    visitor = open_tab(tab.address(), browser: "phone")
+    expect visitor.count(css(".sign-in")) == 1 and verdict(visitor).is_empty()
+  })
+}
+
+// Twelve seats see someone at the first show, eight at the second and four at the third.
+fn two_small_fixes() -> Run {
+  run = play_run([20], 3)
+  for night, spotted in [12, 8, 4] { report_row(run.shows[night], "A", spotted, 20) }
+  run
+}
+
+test "two fixes that each may be chance add up to a fall" with test_tabs {
+  play(() => {
+    run = two_small_fixes()
+    tab = technician().open_tab(run.address())
+    expect verdict(tab) == [
+      "No clear change",
+      may_be_chance,
+      explained(6, 20, 4),
+      "Whole house: 40% before, 20% after.",
+    ]
+    expect tab.count(css(".changes p")) == 0
+
+    tab.type("Compare with", "Original lighting")
+    expect verdict(tab)
+      == ["Seen less often", explained(8, 20, 4), "Whole house: 60% before, 20% after."]
+    expect tab.texts(css(".changes li")) == ["Fix 1 2 Mar 2027", "Fix 2 3 Mar 2027"]
+    expect tab.is_visible("The shows that came between these changes count on neither side.")
+    expect run.card() == "No clear change"
+
+    tab.click("Fix 1")
+    expect verdict(tab) == [
+      "No clear change",
+      may_be_chance,
+      explained(10, 20, 8),
+      "Whole house: 60% before, 40% after.",
+    ]
+    expect choices(tab) == ["Original lighting"] and changes(tab) == ["Fix 1"]
+    tab.click("Fix 2")
+    expect tab.value("Compare with") == run.changes[0] and changes(tab) == ["Fix 2"]
+  })
+}
+
+test "the choice reaches both diagrams, the map, the table and its download" with test_tabs {
+  play(() => {
+    tab = technician().open_tab(two_small_fixes().address())
+    expect tab.texts(css(".shifts .legend span"))[0] == "Seen less: 4"
+    tab.type("Compare with", "Original lighting")
+    expect ["Before", "After"].map(side => tab.count(css("[aria-label={side}] .glaring")))
+      == [12, 4]
+    expect tab.texts(css(".shifts .legend span"))
+      == ["Seen less: 8", "Seen as often: 4", "Not seen either time: 8"]
+
+    // A9 saw someone at the first show alone.
+    tab.click("Table")
+    for (download, before, change) in [
+      (0, "100%", "Seen less"),
+      (1, "0%", "Not seen either time"),
+    ] {
+      expect tab.texts(css("tbody tr:nth-child(9) > *")) == ["A9", "1", "0", "0%", before, change]
+      tab.click("Download")
+      expect tab.downloads()[download].text().lines()[9] == "A9,1,0,0%,{before}"
+      tab.type("Compare with", "Fix 1")
+    }
+  })
+}
+
+test "an address that names a later lighting, the same one or an unknown one gets the default"
+    with test_tabs {
+  play(() => {
+    run = two_small_fixes()
+    tab = technician().open_tab(run.address())
+    for other in [run.changes[1], run.changes[0], "unknown"] {
+      tab.visit("{run.address()}&lighting={run.changes[0]}&compare_with={other}")
+      expect tab.value("Compare with") == "original"
+      expect sides(tab) == ["Before: 12 of 20 forms", "After: 8 of 20 forms"]
+      tab.visit("{run.address()}&lighting=original&compare_with={other}")
+      expect tab.has_text(css(".empty"), "there's nothing to compare this one with")
+      expect choices(tab).is_empty()
+    }
+  })
+}
+
+test "a saved address gets the default once its change is withdrawn" with test_tabs {
+  play(() => {
+    run = two_small_fixes()
+    tab = technician().open_tab(run.address())
+    tab.type("Compare with", "Original lighting")
+    tab.type("Compare with", "Fix 1")
+    saved = tab.address()
+    expect saved.contains(run.changes[0])
+
+    manager().send(Server.lighting.withdraw(run.production_id, run.changes[0]))
+    wait(3s)
+    for reader in [tab, manager().open_tab(saved)] {
+      expect reader.value("Compare with") == "original" and choices(reader) == ["Original lighting"]
+      expect sides(reader) == ["Before: 20 of 40 forms", "After: 4 of 20 forms"]
+      expect reader.texts(css(".pair small"))[0].contains("2 shows")
+        and changes(reader) == ["Fix 2"]
+      expect verdict(reader)
+        == ["Seen less often", explained(8, 20, 4), "Whole house: 50% before, 20% after."]
+    }
+
+    expect run.card() == "▼ Seen less often (success)"
+  })
+}
+
+test "changes are listed by when they took effect, and lightings with one title are told apart"
+    with test_tabs {
+  play(() => {
+    (run, boss) = (play_run([1], 3), manager())
+    late = log_change(boss, run.production_id, "Logged late", 3, clock: at(9))
+    boss.send(Server.lighting.withdraw(run.production_id, run.changes[1]))
+    _ = log_change(boss, run.production_id, "Fix 1", 3)
+    _ = log_change(boss, run.production_id, "Tubes", 4, clock: at(9))
+    tab = boss.open_tab("{run.address()}&compare_with=original")
+    expect changes(tab) == ["Fix 1", "Logged late", "Fix 1", "Tubes"]
+    expect choices(tab) == ["Logged late + Fix 1", "Fix 1", "Original lighting"]
+
+    boss.send(Server.lighting.withdraw(run.production_id, late))
+    wait(3s)
+    expect choices(tab)
+      == ["Fix 1 (1 show, 3 Mar 2027)", "Fix 1 (1 show, 2 Mar 2027)", "Original lighting"]
   })
 }

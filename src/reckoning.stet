@@ -89,9 +89,16 @@ pub spec fn Subject.leads_to(self, id: Text, moments: [Moment], position: Int) -
 
 // The lighting at `position` is compared with the one that `id` leads to, if that's earlier, and
 // otherwise with the one just before. The first lighting is compared with none.
-pub spec fn Subject.compares_with(self, id: Text, moments: [Moment], position: Int, earlier: Int?) -> Bool {
+pub spec fn Subject.compares_with(
+  self,
+  id: Text,
+  moments: [Moment],
+  position: Int,
+  earlier: Int?,
+) -> Bool {
   if position == 0 { return earlier is none }
   any chosen in 0..moments.size {
-    @leads_to(id, moments, chosen) and earlier == if chosen < position { chosen } else { position - 1 }
+    @leads_to(id, moments, chosen)
+      and earlier == if chosen < position { chosen } else { position - 1 }
   }
 }

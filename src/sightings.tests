@@ -381,10 +381,10 @@ test "new changes are compared with the lighting just before them, and get no cr
     for summary in ["Tubes", "Gauze"] { _ = log_change(boss, faust, summary, 5, clock: at(9)) }
     tab = boss.open_tab("/crew/{faust}/scenes/{fish}?tab=compare")
     expect tab.texts(css(".lightings b")) == ["Tubes + Gauze", "Drape", "Original lighting"]
-    expect tab.texts(css(".verdict > *")) == [
-      "No forms have come back under this lighting",
-      "No show came between these 2 changes, so they're judged together.",
-    ]
+    expect tab.texts(css(".verdict > *")) == ["No forms have come back under this lighting"]
+    expect tab.texts(css(".changes li")) == ["Tubes 5 Mar 2027", "Gauze 5 Mar 2027"]
+    expect tab.texts(css(".changes p"))
+      == ["No show came between these 2 changes, so they're judged together."]
     expect tab.texts(css(".pair b")) == ["Before: 2 of 5 forms", "After: no reports"]
     expect seat_texts(tab, ".shifts") == ["→?", "?", "→?", "→?", "?"]
     expect tab.has_text(css(".alert"), "nobody has reported from them since: A1, B1.")

@@ -5,22 +5,25 @@ import ../../share/tally { shift, Tally }
 import ../../src/sightings { Lighting, SceneReport, SeatResult }
 import ../../src/verdict { Verdict }
 import ./lighting_picker { period_title, shows_text }
+import ./prague_time { day }
 import ./rates { forms_text, RateLegend, RateSeat }
 import ./shifts { ShiftLegend, ShiftSeat }
 import ./seat_map { SeatMap }
 import ./verdicts { explanation, headline, whole_house }
 
 pub view Comparison(report: SceneReport) {
-  if report.position == 0 {
+  if report.earlier is none {
     <p class="empty">
       "No show was played under an earlier lighting, so there's nothing to compare this one with."
     </p>
-    return
   }
 
-  (before, after) = (report.lightings[report.position - 1], report.lightings[report.position])
+  earlier = report.earlier else return
+  (before, after) = (report.lightings[earlier], report.lightings[report.position])
+  skips_lightings = earlier < report.position - 1
 
-  <Finding verdict={report.verdict} before={before.total} after={after}/>
+  <Finding verdict={report.verdict} before={before.total} after={after.total}/>
+  <Changes since={report.lightings[earlier + 1..=report.position]}/>
   <figure class="house">
     <div class="pair">
       <Side
@@ -38,20 +41,38 @@ pub view Comparison(report: SceneReport) {
     </div>
     <RateLegend/>
   </figure>
-  <ShiftMap seating={report.seating} seats={report.seats}/>
+  <ShiftMap seating={report.seating} seats={report.seats} skips_lightings={skips_lightings}/>
 }
 
-view Finding(verdict: Verdict, before: Tally, after: Lighting) {
+view Finding(verdict: Verdict, before: Tally, after: Tally) {
   <div class="verdict">
     <h3>{headline(verdict)}</h3>
     if verdict is :unclear(_) { <p>"Any difference may be chance."</p> }
     if verdict is :seen_less(evidence) | :seen_more(evidence) | :unclear(evidence) {
       <p>{explanation(evidence)}</p>
     }
-    if whole_house(before, after.total) is some(rates) { <p class="muted">{rates}</p> }
-    if after.period.changes.size > 1 {
+    if whole_house(before, after) is some(rates) { <p class="muted">{rates}</p> }
+  </div>
+}
+
+// `since` has each lighting after the earlier of the two, up to and including the later.
+view Changes(since: List<Lighting>) {
+  live changes = since.flat_map(lighting => lighting.period.changes)
+
+  <div class="changes">
+    <h3>"What was changed"</h3>
+    <ol>
+      for change in @changes {
+        <li>
+          <span>{change.summary}</span>" "<small class="muted">{day(change.effective)}</small>
+        </li>
+      }
+    </ol>
+    if since.size > 1 {
+      <p class="muted">"The shows that came between these changes count on neither side."</p>
+    } else if @changes.size > 1 {
       <p class="muted">
-        "No show came between these {after.period.changes.size} changes, so they're judged together."
+        "No show came between these {@changes.size} changes, so they're judged together."
       </p>
     }
   </div>
@@ -71,9 +92,12 @@ view Side(title: Str, lighting: Lighting, seating: Seating, tallies: Map<Seat, T
   </div>
 }
 
-view ShiftMap(seating: Seating, seats: List<SeatResult>) {
+view ShiftMap(seating: Seating, seats: List<SeatResult>, skips_lightings: Bool) {
   live by_seat = Map.of(seats, result => (result.seat, result))
   live unchecked = seats.filter(it => it.before.spotted > 0 and it.tally.returned == 0)
+
+  // A seat may have reported under a lighting in between.
+  live since = if skips_lightings { "since the last of these changes" } else { "since" }
 
   <h3>"Seat by seat"</h3>
   <figure class="house shifts">
@@ -89,7 +113,7 @@ view ShiftMap(seating: Seating, seats: List<SeatResult>) {
   </figure>
   if not @unchecked.is_empty() {
     <p class="alert warning">
-      "Someone was seen from these seats before, and nobody has reported from them since: {@unchecked.map(it => it.seat.label()).join(", ")}."
+      "Someone was seen from these seats before, and nobody has reported from them {@since}: {@unchecked.map(it => it.seat.label()).join(", ")}."
     </p>
   }
 }

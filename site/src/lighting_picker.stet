@@ -27,6 +27,25 @@ pub view LightingPicker(lightings: List<Lighting>, position: Int, on.pick: Text)
   </ol>
 }
 
+// Chooses which of the lightings before the one at `position` to compare it with.
+pub view EarlierPicker(lightings: List<Lighting>, position: Int, earlier: Int, on.pick: Text) {
+  live periods = lightings[..position].map(lighting => lighting.period)
+  live titles = @periods.map(period => period_title(period))
+
+  <label class="compare-with">
+    "Compare with"
+    <select value={lightings[earlier].period.id} on.change={on.pick(value)}>
+      for index, period in reverse @periods {
+        title = @titles[index]
+        is_shared = @titles.count(other => other == title) > 1
+        <option value={period.id}>
+          {if is_shared { "{title} ({shows_text(period)})" } else { title }}
+        </option>
+      }
+    </select>
+  </label>
+}
+
 pub fn period_title(period: Period) -> Text {
   if period.changes.is_empty() { return "Original lighting" }
   period.changes.map(change => change.summary).join(" + ")

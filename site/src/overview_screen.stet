@@ -68,7 +68,11 @@ view SceneCard(production_id: Text, seating: Seating, summary: SceneSummary) {
         }
       </SeatMap>
     </div>
-    <Trend verdict={summary.verdict} before={total(summary.seats.map(it => it.before))} after={@overall}/>
+    <Trend
+      verdict={summary.verdict}
+      before={total(summary.seats.map(it => it.before))}
+      after={@overall}
+    />
   </li>
 }
 

@@ -3,7 +3,7 @@ import widgets/tabs
 import ../../src/sightings
 import ./comparison { Comparison }
 import ./diagram { Diagram }
-import ./lighting_picker { LightingPicker }
+import ./lighting_picker { EarlierPicker, LightingPicker }
 import ./production_layout { InProduction }
 import ./seat_table { SeatTable }
 
@@ -17,10 +17,12 @@ view SceneScreen(
   production_id: Text,
   scene_id: Int,
   edit lighting: Text = "",
+  edit compare_with: Text = "",
   edit tab: Tab = :diagram,
   edit seat: Text = "",
 ) at "/crew/{production_id}/scenes/{scene_id}" in InProduction {
-  live report = await Server.sightings.of_scene(production_id, scene_id, @lighting)
+  live report =
+    await Server.sightings.of_scene(production_id, scene_id, @lighting, compare_with: @compare_with)
   live wording = @report.scene.wording
 
   <title>{@wording.title}</title>
@@ -35,7 +37,7 @@ view SceneScreen(
       <LightingPicker
         lightings={@report.lightings}
         position={@report.position}
-        on.pick={@lighting = value}
+        on.pick={(@lighting, @compare_with) = (value, "")}
       />
     </aside>
     <div class="stack">
@@ -49,6 +51,14 @@ view SceneScreen(
         view label(choice) { {choice.label} }
       </tabs.Tabs>
       <tabs.Panel id="views" class="stack">
+        if @tab is not :diagram and @report.earlier is some(earlier) {
+          <EarlierPicker
+            lightings={@report.lightings}
+            position={@report.position}
+            earlier={earlier}
+            on.pick={@compare_with = value}
+          />
+        }
         match @tab {
           :diagram => <Diagram report={@report} chosen={edit @seat}/>
           :compare => <Comparison report={@report}/>

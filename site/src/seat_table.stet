@@ -45,7 +45,7 @@ pub view SeatTable(report: SceneReport) {
   live table = data_table.table(
     @rows,
     row => row.seat,
-    columns_for(report.position > 0),
+    columns_for(report.earlier is not none),
     default_sort: "-rate,-forms",
   )
 

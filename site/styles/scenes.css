@@ -38,6 +38,11 @@
 .verdict { display: grid; gap: 0.25rem }
 .verdict > * { margin: 0 }
 .verdict h3 { font: 600 1.6rem/1.2 var(--font-heading) }
+.compare-with { display: flex; flex-wrap: wrap; align-items: center; gap: 0.25rem 0.75rem }
+.compare-with select { min-width: 0; max-width: 100%; text-overflow: ellipsis }
+.changes { display: grid; gap: 0.35rem; overflow-wrap: anywhere }
+.changes > *, .changes li { margin-block: 0 }
+.changes small { margin-inline-start: 0.25rem; white-space: nowrap }
 .pair {
   display: grid;
   grid-template-columns: repeat(auto-fit, minmax(min(100%, 17rem), 1fr));
