@@ -22,6 +22,11 @@ pub fn Seating.has(self, seat: Seat) -> Bool {
   @rows.get(seat.row - 1) is some(size) and seat.number <= size
 }
 
+// An odd row's middle seat is on the left.
+pub fn Seating.is_on_left(self, seat: Seat) -> Bool {
+  seat.number <= Int(@rows[seat.row - 1]).ceil_div(2)
+}
+
 pub fn Seating.seats(self) -> List<Seat> {
   claim every seat: Seat { result.has(seat) == @has(seat) }
 
@@ -51,4 +56,10 @@ expect Seat { row: 26, number: 40 }.label() == "Z40"
 test "each seat of the seating is listed once, and no other is" (seating: Seating, seat: Seat) {
   expect seating.seats().count(it => it == seat) == if seating.has(seat) { 1 } else { 0 }
   expect seating.seats().size == seating.capacity()
+}
+
+test "each row is halved by its own size, and a middle seat is on the left" {
+  seating = Seating { rows: [1, 4, 5], has_aisle: each(false, true) }
+  expect seating.seats().filter(seat => seating.is_on_left(seat)).map(seat => seat.label())
+    == ["A1", "B1", "B2", "C1", "C2", "C3"]
 }

@@ -10,8 +10,10 @@ import ./people { technician, usher }
 import ./productions
 import ./questionnaire { report }
 import ./sample
+import ./sample_story { SampleScene }
 import ./scenes { add_faust, fish }
 import ./shows { add_show, at }
+import ./sightings
 
 with scenarios
 
@@ -45,6 +47,11 @@ fn report_row(show_id: Str, row: Str, spotted: Int, returned: Int) {
 fn Run.address(self) -> Text { "/crew/{@production_id}/scenes/{fish}?tab=compare" }
 
 fn verdict(tab: BrowserTab) -> List<Text> { tab.texts(css(".verdict > *")) }
+
+// The lines of "Where it changed".
+fn areas(tab: BrowserTab) -> List<Text> {
+  tab.texts(css(".areas tbody td")).chunks(3).map(cells => cells.join(" | "))
+}
 
 // The verdict on the fish's card, with its color if it has one.
 fn Run.card(self) -> Text {
@@ -85,6 +92,12 @@ test "the sample has two scenes that are seen less often, and one that's seen mo
     tab.click("Before and after")
     expect verdict(tab)
       == ["Seen less often", explained(14, 115, 3), "Whole house: 18% before, 3% after."]
+    lines = areas(tab)
+    expect lines.size == 9 and lines[0] == "Row A | 39% 15 of 38 forms | 5% 1 of 19 forms"
+    expect lines[7..] == [
+      "Left half | 28% 37 of 131 forms | 5% 3 of 56 forms",
+      "Right half | 7% 8 of 123 forms | 0% 0 of 61 forms",
+    ]
   })
 }
 
@@ -110,6 +123,11 @@ test "one late form can take a fall beyond chance" with test_tabs {
     wait(3s)
     expect verdict(tab)
       == ["Seen less often", explained(3, 21, 0), "Whole house: 29% before, 0% after."]
+    expect areas(tab) == [
+      "Row A | 29% 6 of 21 forms | 0% 0 of 21 forms",
+      "Left half | 45% 5 of 11 forms | 0% 0 of 11 forms",
+      "Right half | 10% 1 of 10 forms | 0% 0 of 10 forms",
+    ]
     expect run.card() == "▼ Seen less often (success)"
   })
 }
@@ -132,6 +150,12 @@ test "selling only the front row is no rise" with test_tabs {
       may_be_chance,
       explained(20, 20, 20),
       "Whole house: 50% before, 100% after.",
+    ]
+    expect areas(tab) == [
+      "Row A | 100% 20 of 20 forms | 100% 20 of 20 forms",
+      "Row B | 0% 0 of 20 forms | No reports",
+      "Left half | 50% 10 of 20 forms | 100% 10 of 10 forms",
+      "Right half | 50% 10 of 20 forms | 100% 10 of 10 forms",
     ]
     expect run.card() == "No clear change"
   })
@@ -189,6 +213,20 @@ test "the comparison and the card say which side has no forms, or that nobody wa
   })
 }
 
+test "the deepest house has a line for every row, and one for a half with no seats" with test_tabs {
+  play(() => {
+    run = play_run(List.filled(26, 1), 2)
+    report(run.shows[1], "Z1", [fish])
+    lines = areas(technician().open_tab(run.address()))
+    expect lines.size == 28
+      and lines[25..] == [
+        "Row Z | No reports | 100% 1 of 1 form",
+        "Left half | No reports | 100% 1 of 1 form",
+        "Right half | No reports | No reports",
+      ]
+  })
+}
+
 // ## Choosing what to compare with
 
 fn changes(tab: BrowserTab) -> List<Text> { tab.texts(css(".changes li span")) }
@@ -199,7 +237,8 @@ test "the sample's fish is compared with its original lighting, at an address th
     with test_tabs {
   set_time_limit(2m)
   play(() => {
-    tab = technician("Tom").open_tab("/crew/{manager().send(Server.sample.load())}")
+    id = manager().send(Server.sample.load())
+    tab = technician("Tom").open_tab("/crew/{id}")
     tab.click("Under the Vltava")
     tab.click("Before and after")
     expect choices(tab) == ["Dimmed the left UV cannon to 60%", "Original lighting"]
@@ -209,6 +248,7 @@ test "the sample's fish is compared with its original lighting, at an address th
     tab.type("Compare with", "Original lighting")
     for reader in [tab, technician("Tess").open_tab(tab.address())] {
       expect reader.value("Compare with") == "original"
+      expect areas(reader)[0] == "Row A | 67% 28 of 42 forms | 5% 1 of 19 forms"
       expect sides(reader) == ["Before: 115 of 284 forms", "After: 3 of 117 forms"]
       expect changes(reader)
         == ["Dimmed the left UV cannon to 60%", "Fitted barn doors to the left cannon"]
@@ -219,6 +259,12 @@ test "the sample's fish is compared with its original lighting, at an address th
         "since the last of these changes: C3, C4, D6, E2, E11, F8, F9, G6.",
       )
     }
+
+    tab.click("Table")
+    tab.click("Download")
+    original = manager().send(Server.sightings.of_scene(id, SampleScene.fish.id(), "original"))
+    expect tab.downloads()[0].text().lines()[1..].map(line => Text(line.split(',').list()[4]))
+      == original.seats.map(it => it.tally.percent().map(rate => "{rate}%") else "")
 
     expect usher().open_tab(tab.address()).count(css(".refusal")) == 1
     visitor = open_tab(tab.address(), browser: "phone")

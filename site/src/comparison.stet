@@ -4,6 +4,7 @@ import ../../share/seating { Seat, Seating }
 import ../../share/tally { shift, Tally }
 import ../../src/sightings { Lighting, SceneReport, SeatResult }
 import ../../src/verdict { Verdict }
+import ./area_table { AreaTable }
 import ./lighting_picker { period_title, shows_text }
 import ./prague_time { day }
 import ./rates { forms_text, RateLegend, RateSeat }
@@ -41,6 +42,7 @@ pub view Comparison(report: SceneReport) {
     </div>
     <RateLegend/>
   </figure>
+  <AreaTable seating={report.seating} seats={report.seats}/>
   <ShiftMap seating={report.seating} seats={report.seats} skips_lightings={skips_lightings}/>
 }
 

@@ -51,6 +51,11 @@
 }
 .pair > * { justify-content: space-between; align-content: space-between }
 .pair .seat:not(.unreported) text { display: none }
+.areas .rate-chip { display: inline-block; margin-inline-end: 0.25rem; padding-block: 0 }
+.areas tbody tr:nth-last-child(2) > * { border-top: 2px solid var(--border) }
+@media (width < 36rem) {
+  .areas .rate-chip + span { display: block }
+}
 
 /* The overview has a card for each scene. */
 .cards.scene-cards { grid-template-columns: repeat(auto-fill, minmax(min(100%, 20rem), 1fr)) }
