@@ -331,6 +331,19 @@ test "the diagram has row A nearest the stage, and seat 1 on the left" with test
   })
 }
 
+test "the two large diagrams name each seat, and the small ones don't" with test_tabs {
+  play(() => {
+    boss = manager()
+    tab = boss.open_tab("/crew/{play_faust(boss)}")
+    expect tab.count(css(".seat-name")) == 0
+    for screen in ["Fish", "Before and after"] {
+      tab.click(screen)
+      expect tab.texts(css(".seat-name")) == ["A1", "A2", "B1", "B2", "B3"]
+      expect tab.texts(css("g:has([aria-label^='B2:']) > .seat-name")) == ["B2"]
+    }
+  })
+}
+
 test "an open diagram follows a visitor's form, and a technician's change" with test_tabs {
   play(() => {
     (boss, tom) = (manager(), technician())

@@ -104,7 +104,7 @@ view ShiftMap(seating: Seating, seats: List<SeatResult>, skips_lightings: Bool) 
   <h3>"Seat by seat"</h3>
   <figure class="house shifts">
     <Zoomable label="What changed from each seat" most={4.0}>
-      <SeatMap seating={seating} label="Changes">
+      <SeatMap seating={seating} label="Changes" is_numbered={true}>
         view seat(place) {
           result = @by_seat.get(place) else return
           <ShiftSeat seat={place} before={result.before} after={result.tally}/>

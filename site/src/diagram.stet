@@ -30,7 +30,7 @@ pub view Diagram(report: SceneReport, edit chosen: Text) {
   </dl>
   <figure class="house">
     <Zoomable label="Seating diagram" most={4.0}>
-      <SeatMap seating={report.seating} label="Sightings from each seat">
+      <SeatMap seating={report.seating} label="Sightings from each seat" is_numbered={true}>
         view seat(place) {
           // The keyboard chooses a seat from the list below, which saves a tab stop for each.
           <g

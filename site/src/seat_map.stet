@@ -4,14 +4,16 @@ import ../../share/seating { row_letter, Seat, Seating }
 // Lengths are in the drawing's own units, and x is 0 at the middle of the stage.
 const seat_pitch = 40.0
 const row_pitch = 44.0
+const numbered_row_pitch = 52.0
 const aisle_width = 28.0
 const first_row_y = 92.0
 const curve_depth = 26.0
 
-// `seat` draws one seat, around the point (0, 0).
-pub view SeatMap(seating: Seating, label: Str, seat: view(Seat)) {
+// `seat` draws one seat, around the point (0, 0). If `is_numbered`, each has its name above it.
+pub view SeatMap(seating: Seating, label: Str, is_numbered: Bool = false, seat: view(Seat)) {
+  live pitch = if is_numbered { numbered_row_pitch } else { row_pitch }
   live reach = half_width(seating)
-  live height = first_row_y + F64(seating.rows.size) * row_pitch - 16.0
+  live height = first_row_y + F64(seating.rows.size - 1) * @pitch + 28.0
 
   <svg
     class="seat-map"
@@ -24,13 +26,19 @@ pub view SeatMap(seating: Seating, label: Str, seat: view(Seat)) {
     for index, size in seating.rows key index {
       row = index + 1
       for x in [across(seating, size, 0), across(seating, size, size + 1)] key x < 0.0 {
-        <text class="row-letter" x={x} y={down(row, x, @reach)} aria-hidden="true">
+        <text class="row-letter" x={x} y={down(row, x, @reach, @pitch)} aria-hidden="true">
           {row_letter(row)}
         </text>
       }
       for number in 1..=size {
         x = across(seating, size, number)
-        <g transform="translate({x} {down(row, x, @reach)})">seat(Seat { row, number })</g>
+        place = Seat { row, number }
+        <g transform="translate({x} {down(row, x, @reach, @pitch)})">
+          seat(place)
+          if is_numbered {
+            <text class="seat-name" y="-24" aria-hidden="true">{place.label()}</text>
+          }
+        </g>
       }
     }
   </svg>
@@ -53,8 +61,8 @@ fn across(seating: Seating, size: Int, place: Int) -> F64 {
 }
 
 // The ends of each row bend toward the stage.
-fn down(row: Int, x: F64, reach: F64) -> F64 {
-  first_row_y + F64(row - 1) * row_pitch - curve_depth * (x / reach) * (x / reach)
+fn down(row: Int, x: F64, reach: F64, pitch: F64) -> F64 {
+  first_row_y + F64(row - 1) * pitch - curve_depth * (x / reach) * (x / reach)
 }
 
 fn half_width(seating: Seating) -> F64 {

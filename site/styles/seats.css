@@ -33,6 +33,7 @@
 .chosen .seat rect { stroke: #fff; stroke-width: 3; stroke-dasharray: none }
 .seat-map .rate { font-size: 10.5px; font-weight: 700 }
 .seat-map .fraction { font-size: 9px; font-weight: 400 }
+.seat-map .seat-name { font-size: 9px; font-weight: 500 }
 .zoomable-frame .seat-map { padding-bottom: 2.25rem }
 .seat-map [role=presentation] { cursor: pointer }
 
