@@ -365,7 +365,8 @@ test "a saved address gets the default once its change is withdrawn" with test_t
     for reader in [tab, manager().open_tab(saved)] {
       expect reader.value("Compare with") == "original" and choices(reader) == ["Original lighting"]
       expect sides(reader) == ["Before: 20 of 40 forms", "After: 4 of 20 forms"]
-      expect reader.texts(css(".pair small"))[0].contains("2 shows")
+      expect reader.texts(css(".pair small"))[..2]
+          == ["Original lighting", "2 shows, 1 Mar – 2 Mar 2027"]
         and changes(reader) == ["Fix 2"]
       expect verdict(reader)
         == ["Seen less often", explained(8, 20, 4), "Whole house: 50% before, 20% after."]
@@ -389,7 +390,6 @@ test "changes are listed by when they took effect, and lightings with one title 
 
     boss.send(Server.lighting.withdraw(run.production_id, late))
     wait(3s)
-    expect choices(tab)
-      == ["Fix 1 (1 show, 3 Mar 2027)", "Fix 1 (1 show, 2 Mar 2027)", "Original lighting"]
+    expect choices(tab) == ["Fix 1 (3 Mar 2027)", "Fix 1 (2 Mar 2027)", "Original lighting"]
   })
 }

@@ -53,6 +53,31 @@ test "a lighting's shows and the audience's notes are dated with their year" wit
   })
 }
 
+test "the longest dates stay on one line, inside their lighting's button or caption"
+    with test_tabs {
+  play(() => {
+    boss = manager()
+    faust = add_faust(boss)
+    for date in ["2027-09-28", "2028-09-28"] {
+      _ = boss.send(Server.shows.schedule(faust, on(date), at(20)))
+    }
+
+    boss.send(Server.lighting.add(faust, :every_scene, "Drape", "", on("2028-09-29"), at(12)))
+    skip_to(on("2028-10-01"), at(12))
+    tab = manager().open_tab("/crew/{faust}/scenes/{fish}?tab=compare")
+    for width in [320, 900, 1280] {
+      tab.resize(width, 800)
+      for place in [".lightings li", ".pair .wording"] {
+        one_line = tab.bounding_box(css("{place} .dates", text: "No shows yet")).height
+        dates = tab.bounding_box(css("{place} .dates", showing: "2028"))
+        around = tab.bounding_box(css(place, showing: "2028"))
+        expect dates.height == one_line
+        expect around.x <= dates.x and dates.x + dates.width <= around.x + around.width
+      }
+    }
+  })
+}
+
 test "a show just after midnight on New Year's Eve is in the new year, even from London"
     with test_tabs {
   play(() => {

@@ -5,7 +5,7 @@ import ../../share/tally { shift, Tally }
 import ../../src/sightings { Lighting, SceneReport, SeatResult }
 import ../../src/verdict { Verdict }
 import ./area_table { AreaTable }
-import ./lighting_picker { period_title, shows_text }
+import ./lighting_picker { period_title, Shows }
 import ./prague_time { day }
 import ./rates { forms_text, RateLegend, RateSeat }
 import ./shifts { ShiftLegend, ShiftSeat }
@@ -84,7 +84,8 @@ view Side(title: Str, lighting: Lighting, seating: Seating, tallies: Map<Seat, T
   <div class="stack">
     <div class="wording">
       <b>"{title}: {forms_text(lighting.total)}"</b>
-      <small class="muted">"{period_title(lighting.period)} · {shows_text(lighting.period)}"</small>
+      <small class="muted">{period_title(lighting.period)}</small>
+      <Shows period={lighting.period}/>
     </div>
     <SeatMap seating={seating} label={title}>
       view seat(place) {

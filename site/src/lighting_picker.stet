@@ -18,9 +18,9 @@ pub view LightingPicker(lightings: List<Lighting>, position: Int, on.pick: Text)
           <span class="wording">
             if is_in_force { <em>"In force now"</em> }
             <b>{period_title(lighting.period)}</b>
-            <small class="muted">{shows_text(lighting.period)}</small>
           </span>
           <span class="rate-chip {heat(lighting.total).name}">{rate_text(lighting.total)}</span>
+          <Shows period={lighting.period}/>
         </button>
       </li>
     }
@@ -39,7 +39,7 @@ pub view EarlierPicker(lightings: List<Lighting>, position: Int, earlier: Int, o
         title = @titles[index]
         is_shared = @titles.count(other => other == title) > 1
         <option value={period.id}>
-          {if is_shared { "{title} ({shows_text(period)})" } else { title }}
+          {if is_shared { "{title} ({dates_text(period)})" } else { title }}
         </option>
       }
     </select>
@@ -51,10 +51,17 @@ pub fn period_title(period: Period) -> Text {
   period.changes.map(change => change.summary).join(" + ")
 }
 
-pub fn shows_text(period: Period) -> Text {
+pub view Shows(period: Period) {
+  <small class="muted">
+    if period.shows.size > 0 { "{period.shows.size.with_noun("show", "shows")}, " }
+    <span class="dates">{dates_text(period)}</span>
+  </small>
+}
+
+fn dates_text(period: Period) -> Text {
   match period.shows {
     [] => "No shows yet"
-    [only] => "1 show, {day(only)}"
-    [first, .., last] => "{period.shows.size} shows, {span(first, last)}"
+    [only] => day(only)
+    [first, .., last] => span(first, last)
   }
 }

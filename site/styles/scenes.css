@@ -4,11 +4,14 @@
 .scene select { width: auto }
 .lightings { display: grid; gap: 0.5rem; padding: 0; list-style: none }
 .lightings li { margin: 0 }
-.lightings small, .pair small { text-wrap: balance }
+.lightings small { grid-column: 1 / -1 }
+.dates { white-space: nowrap }
 .lightings button {
-  display: flex;
+  display: grid;
+  grid-template-columns: minmax(0, 1fr) auto;
+  align-content: center;
   align-items: center;
-  gap: 0.75rem;
+  gap: 0.15rem 0.75rem;
   width: 100%;
   height: 100%;
   padding: 0.7rem 0.85rem;
@@ -50,6 +53,7 @@
   text-align: center;
 }
 .pair > * { justify-content: space-between; align-content: space-between }
+.pair .wording { align-content: start }
 .pair .seat:not(.unreported) text { display: none }
 .areas .rate-chip { display: inline-block; margin-inline-end: 0.25rem; padding-block: 0 }
 .areas tbody tr:nth-last-child(2) > * { border-top: 2px solid var(--border) }
