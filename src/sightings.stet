@@ -195,6 +195,7 @@ spec fn is_report(
     and subject.leads_to(lighting, moments, report.position)
     and subject.compares_with(compare_with, moments, report.position, report.earlier)
     and are_results(subject, seating, moments, report.position, report.earlier, report.seats)
+    and report.verdict == judge(report.seats)
 }
 
 spec fn is_summary(subject: Subject, seating: Seating, summary: SceneSummary) -> Bool {
@@ -203,6 +204,11 @@ spec fn is_summary(subject: Subject, seating: Seating, summary: SceneSummary) ->
     earlier: Int? = if moments.size > 1 { moments.size - 2 } else { none }
     subject.are_lightings(moments)
       and are_results(subject, seating, moments, moments.size - 1, earlier, summary.seats)
+      and if earlier is none {
+        summary.verdict is none
+      } else {
+        summary.verdict == judge(summary.seats)
+      }
   }
 }
 
