@@ -32,6 +32,11 @@ def check_sample():
     counted = sum(seat["tally"]["returned"] for seat in scenes[0]["seats"])
     assert counted == sum(show["forms"] for show in shows) > 0
 
+    # The second scene has had three lightings, and the middle one's forms are on neither side.
+    fish = call("sightings/of_scene", production_id=sample, scene_id=2, lighting="", compare_with="original")
+    assert [sum(seat[side]["returned"] for seat in fish["seats"]) for side in ("before", "tally")] == [284, 117]
+    assert fish["verdict"] == {"seen_less": {"after": {"returned": 117, "spotted": 3}, "expected": 30}}
+
     # Last night's sheet is gone, and a code from README.md still adds a form to that show.
     try:
         call("shows/slips", show_id=shows[2]["booking"]["id"])
@@ -65,6 +70,8 @@ def check_largest_house():
     assert len(codes) == 28 * 26 * 40
     scenes = call("sightings/overview", production_id=production)["scenes"]
     assert [len(scene["seats"]) for scene in scenes] == [26 * 40] * 30
+    last = call("sightings/of_scene", production_id=production, scene_id=30, lighting="", compare_with="ř" * 10_000)
+    assert len(last["seats"]) == 26 * 40 and last.get("earlier") is None
 
 
 account = {"email": "manager@example.com", "password": "a-password"}
