@@ -56,7 +56,7 @@ None.
 - The lighting form suggests the time now. Once a date or a time is entered, there or for a show, neither moves by itself.
 - Changes with no show between them are compared as one, since no audience saw them apart.
 - "Compare with" offers each of the scene's earlier lightings, and drives the comparison, the table of seats and its download. The comparison lists every change between the two, oldest first.
-- That choice is in the screen's address. The default is the lighting just before, which also applies if the choice is unknown, withdrawn or not earlier. Picking another lighting to look at goes back to the default.
+- That choice is in the screen's address. The default is the lighting just before, which also applies if the choice is unknown, withdrawn or not earlier. Picking a lighting to look at goes back to the default. An address that shows the lighting in force moves on to each new one, and keeps what it's compared with.
 - The verdict weighs only the matched seats. For one with b forms before and a after, n = a + b, and s sightings in all, no change would give s × a / n sightings after, with variance a × b × s × (n − s) / (n² × (n − 1)). E and V are the sums of those, and O is those seats' sightings after. The headline is the first of these that applies:
   1. A side has no forms, and it says which.
   2. The matched seats have under 20 forms on either side: "Too few forms to tell".

@@ -4,7 +4,7 @@ An audience questionnaire for a black light theater in Prague, which shows from 
 
 - **The audience** open `/`, enter the code on their program slip, and tick the scenes in which they spotted someone. They need no account, and the page is in English and Czech.
 - **Stage managers** sign in at `/crew`. They set up each production's scenes, seating and shows, and see a seating diagram for each scene. They also set the crew's names.
-- **Technicians** log lighting changes, and compare sightings before and after each, seat by seat. Seats that nobody has reported from are marked.
+- **Technicians** log lighting changes, and compare any lighting with an earlier one, by seat, by row and by half of the house. A verdict says whether the difference is more than chance would give. Seats that nobody has reported from are marked.
 - **Front of house** print the slips, which they can do until the show ends.
 
 NOTES.md has the rules, and who may do what.
@@ -47,12 +47,19 @@ Of who sees what (src/main.stet, src/access.stet, src/roles.stet and src/privacy
 
 Of the figures, from the saved rows to the replies for a scene and for the overview (src/sightings.stet, against the definitions in src/reckoning.stet):
 - Every seat is listed, with the production's own seating to draw it in, and the overview has every scene that's in the running order. A seat's tally counts exactly the forms from that seat that were asked about the scene, at that production's shows that began under that lighting. Withdrawn changes and other scenes' changes make no difference.
-- A scene's lightings are those that it was played under, oldest first and once each, and then the one that's in force. A seat's "before" is its tally under the one just before the chosen one, and is empty if there's none.
-- Choosing a change shows the first of those lightings that had it. The overview shows the one that's in force.
+- A scene's lightings are those that it was played under, oldest first and once each, and then the one that's in force. A seat's "before" is its tally under the one that the chosen one is compared with, and is empty if there's none. So lightings in between count on neither side.
+- Choosing a change shows the first of those lightings that had it. Comparing with a change uses that lighting too if it's earlier, and otherwise the one just before, as does an id that's unknown or withdrawn. The overview shows the lighting that's in force, compared with the one just before.
+- A scene's reply and its card get their verdicts from those tallies, by one function. A card has none exactly when there's no earlier lighting.
+
+Of that verdict (src/verdict.stet). A matched seat has a form under both lightings.
+- It's never "Seen less often" unless some matched seat's own rate fell, or "Seen more often" unless one rose.
+- Seats that aren't matched can't make either of those, stop it or change its figures.
+- It says exactly which side has no forms. Otherwise it's "Too few forms to tell" exactly when the matched seats have under 20 on a side, and failing that, "Nobody was seen" exactly when no seat has a sighting.
+- Whether a difference is large enough to announce is only tested, and so are the figures that explain it.
 
 Of how a tally is shown (share/tally.stet and site/src/rates.stet):
 - A tally with no forms has no rate, isn't colored as "Nobody seen", and is never called an improvement. A comparison says exactly which side has no forms. A rate is within a point of the exact one, and is 0% or 100% only if that's exact.
-- The whole house's rate is called a fall or a rise exactly when its two percents show one.
+- A seat is marked as seen less or more exactly when it has forms on both sides and its exact rate fell or rose.
 
 ## What's checked as it runs
 Every save is checked for these, and is refused if it breaks one:
@@ -62,8 +69,9 @@ Every save is checked for these, and is refused if it breaks one:
 ## What's only tested
 `stet test --thorough --scripts` tests the rest:
 - How a typed code is read and a saved one is printed, that every seat gets a slip, and that codes come from a fresh secret, apart from the sample's three.
-- The rest of a scene's report: each lighting's total for the whole house, its shows and changes, the notes, and where "Original lighting" leads. The totals, shows, notes and seats are compared with a model (src/season.tests) on generated seasons, with several seats, cut scenes, and withdrawn, planned and other scenes' changes, both directly and through the server.
-- What each screen sends and shows, against figures that were worked out by hand. That includes drawing each tally at its own seat, that only the Send button sends a form, and that a sent form leaves no sign on the device.
+- The rest of a scene's report: each lighting's total for the whole house, its shows and changes, the notes, and where "Original lighting" leads, whether it's shown or compared with. The totals, shows, notes and seats are compared with a model (src/season.tests) on generated seasons, with several seats, cut scenes, and withdrawn, planned and other scenes' changes, both directly and through the server.
+- The verdict's arithmetic, against NOTES.md's formulas in floating point, on generated houses. In simulations of the sample's house, a change that did nothing is announced no more than one time in twenty, even with only the front rows sold afterward.
+- What each screen sends and shows, against figures that were worked out by hand. That includes the verdict's words, the list of changes, the table of rows and halves, drawing each tally at its own seat, that only the Send button sends a form, and that a sent form leaves no sign on the device.
 - That a sheet that's left open loses its codes, even in a tab that's hidden or offline. Such a tab goes by its device's clock, and by the last end that it heard of.
 - That dates are Prague's and have their year, for readers abroad and around New Year.
 - That a show can't be scheduled in the past, and that a time that's free isn't refused.
@@ -77,6 +85,8 @@ By hand, a production with 700 shows and 52,000 forms took about 160 MB, and its
 The Czech hasn't been read by a native speaker. It covers just the audience's page, so the build warns that the rest is untranslated.
 
 ## Limits that the rules leave
+- **A bad night or a new cast can still pass for an effect.** The verdict allows for chance and for where people sat, but not for anything else that differed between the shows. Chance alone still gets through now and then, and more often if you try many comparisons.
+- **A small effect takes many shows to detect.** "No clear change" doesn't mean that a change did nothing. Several small fixes may only show when they're compared with the lighting before them all.
 - **Whoever kept a printed slip can still use it,** and that includes the crew. So can someone who copied the sheet before the show ended. A slip that's lost after the show isn't replaced.
 - **Codes don't expire,** so a form can arrive years late. It's still judged under its own show's lighting.
 - **Wrong codes aren't limited.** A code has 50 random bits. With 100,000 unused ones, someone trying 5,000 a second would find about one a month, and could return that seat's form.
@@ -88,7 +98,7 @@ The Czech hasn't been read by a native speaker. It covers just the audience's pa
 - **The lighting log has no limit,** and every report reads all of it. A script that logged tens of thousands of long entries would stop that production's reports, and withdrawing them wouldn't help.
 
 ## The code
-- src/ is the server. state.stet has what's saved and its rules, access.stet and roles.stet say who may do what, and record.stet and judging.stet turn forms into figures. reckoning.stet, record_proof.stet and privacy.stet are only for proofs.
+- src/ is the server. state.stet has what's saved and its rules, access.stet and roles.stet say who may do what, record.stet and judging.stet turn forms into figures, and verdict.stet weighs them. reckoning.stet, record_proof.stet and privacy.stet are only for proofs.
 - site/ is the page, which starts in site/src/app.stet. share/ has what both use.
 - The page uses Stet's look, data table, sortable list, zoomable frame, dialogs, menus, tabs, toasts and tooltips. It leaves combobox's MultiSelect, since scenes are few, and people have to see all of them to tick the right ones.
 - After changing a saved type, run `stet accept` and commit saved/.
