@@ -4,6 +4,7 @@ import ../../share/tally { Tally, total }
 import ../../src/account
 import ../../src/sightings { SceneSummary }
 import ../../src/verdict { Verdict }
+import ./best_seats { BestSeats }
 import ./production_layout { InProduction }
 import ./rates { forms_text, heat, RateLegend, rate_text }
 import ./seat_map { SeatMap, SeatShape }
@@ -35,6 +36,7 @@ view OverviewScreen(production_id: Text) at "/crew/{production_id}" in InProduct
       <SceneCard production_id={production_id} seating={@overview.seating} summary={summary}/>
     }
   </ul>
+  <BestSeats overview={@overview}/>
 }
 
 view SceneCard(production_id: Text, seating: Seating, summary: SceneSummary) {
