@@ -3,7 +3,7 @@
 An audience questionnaire for a black light theater in Prague, which shows from which seats the hidden performers could be seen.
 
 - **The audience** open `/`, enter the code on their program slip, and tick the scenes in which they spotted someone. They need no account, and the page is in English and Czech.
-- **Stage managers** sign in at `/crew`. They set up each production's scenes, seating and shows, and see a seating diagram for each scene. They also set the crew's names.
+- **Stage managers** sign in at `/crew`. They set up each production's scenes, seating and shows, and see a seating diagram for each scene. They also set the crew's names. For a press night, "Best seats" on the overview lists the seats from which nobody was seen, and those from which someone rarely was.
 - **Technicians** log lighting changes, and compare any lighting with an earlier one, by seat, by row and by half of the house. A verdict says whether the difference is more than chance would give. Seats that nobody has reported from are marked.
 - **Front of house** print the slips, which they can do until the show ends.
 
@@ -46,7 +46,7 @@ Of who sees what (src/main.stet, src/access.stet, src/roles.stet and src/privacy
 - What a saved form says makes no difference to a reply or a refusal from either of the audience's calls, or from the queries for one production, its scenes, its shows and their slips. That a form has come back isn't hidden. The list of productions is only tested, and a call that's added later needs a proof of its own.
 
 Of the figures, from the saved rows to the replies for a scene and for the overview (src/sightings.stet, against the definitions in src/reckoning.stet):
-- Every seat is listed, with the production's own seating to draw it in, and the overview has every scene that's in the running order. A seat's tally counts exactly the forms from that seat that were asked about the scene, at that production's shows that began under that lighting. Withdrawn changes and other scenes' changes make no difference.
+- Every seat is listed, with the production's own seating to draw it in, and the overview has every scene that's in the running order, and marks exactly the others as cut. A seat's tally counts exactly the forms from that seat that were asked about the scene, at that production's shows that began under that lighting. Withdrawn changes and other scenes' changes make no difference.
 - A scene's lightings are those that it was played under, oldest first and once each, and then the one that's in force. A seat's "before" is its tally under the one that the chosen one is compared with, and is empty if there's none. So lightings in between count on neither side.
 - Choosing a change shows the first of those lightings that had it. Comparing with a change uses that lighting too if it's earlier, and otherwise the one just before, as does an id that's unknown or withdrawn. The overview shows the lighting that's in force, compared with the one just before.
 - A scene's reply and its card get their verdicts from those tallies, by one function. A card has none exactly when there's no earlier lighting.
@@ -61,6 +61,11 @@ Of how a tally is shown (share/tally.stet and site/src/rates.stet):
 - A tally with no forms has no rate, isn't colored as "Nobody seen", and is never called an improvement. A comparison says exactly which side has no forms. A rate is within a point of the exact one, and is 0% or 100% only if that's exact.
 - A seat is marked as seen less or more exactly when it has forms on both sides and its exact rate fell or rose.
 
+Of "Best seats", from the overview's reply to the two lists (site/src/best_seats.stet). Only scenes in the running order count, and there are no lists exactly when there's no such scene.
+- "Nobody seen" has exactly the seats with a form for every scene and no sighting in any. So it never has one that a card colors as seen or as unreported.
+- "Rarely seen" has exactly the seats with a sighting whose rate is under 24.5% in each scene that they've reported on. So it never has one that a card colors as 25% or more.
+- No seat is on both lines. Their order, their counts and drawing each list beside its own label are only tested.
+
 ## What's checked as it runs
 Every save is checked for these, and is refused if it breaks one:
 - No two slips share a code, by a unique index.
@@ -72,6 +77,7 @@ Every save is checked for these, and is refused if it breaks one:
 - The rest of a scene's report: each lighting's total for the whole house, its shows and changes, the notes, and where "Original lighting" leads, whether it's shown or compared with. The totals, shows, notes and seats are compared with a model (src/season.tests) on generated seasons, with several seats, cut scenes, and withdrawn, planned and other scenes' changes, both directly and through the server.
 - The verdict's arithmetic, against NOTES.md's formulas in floating point, on generated houses. In simulations of the sample's house, a change that did nothing is announced no more than one time in twenty, even with only the front rows sold afterward.
 - What each screen sends and shows, against figures that were worked out by hand. That includes the verdict's words, the list of changes, the table of rows and halves, drawing each tally at its own seat, that only the Send button sends a form, and that a sent form leaves no sign on the device.
+- That "Best seats" follows forms, lighting changes, withdrawals and cuts without a reload, and that the largest house's list wraps on a phone.
 - That a sheet that's left open loses its codes, even in a tab that's hidden or offline. Such a tab goes by its device's clock, and by the last end that it heard of.
 - That dates are Prague's and have their year, for readers abroad and around New Year.
 - That a show can't be scheduled in the past, and that a time that's free isn't refused.
@@ -87,6 +93,7 @@ The Czech hasn't been read by a native speaker. It covers just the audience's pa
 ## Limits that the rules leave
 - **A bad night or a new cast can still pass for an effect.** The verdict allows for chance and for where people sat, but not for anything else that differed between the shows. Chance alone still gets through now and then, and more often if you try many comparisons.
 - **A small effect takes many shows to detect.** "No clear change" doesn't mean that a change did nothing. Several small fixes may only show when they're compared with the lighting before them all.
+- **"Best seats" can rest on few forms.** One for each scene is enough for "Nobody seen", and a lighting change empties that line until forms come back under it. A seat can be under "Rarely seen" with no form yet for one of the scenes.
 - **Whoever kept a printed slip can still use it,** and that includes the crew. So can someone who copied the sheet before the show ended. A slip that's lost after the show isn't replaced.
 - **Codes don't expire,** so a form can arrive years late. It's still judged under its own show's lighting.
 - **Wrong codes aren't limited.** A code has 50 random bits. With 100,000 unused ones, someone trying 5,000 a second would find about one a month, and could return that seat's form.

@@ -199,7 +199,9 @@ spec fn is_report(
 }
 
 spec fn is_summary(subject: Subject, seating: Seating, summary: SceneSummary) -> Bool {
-  summary.scene.id == subject.scene.id and any periods: List<Period> {
+  is_its_scene =
+    summary.scene.id == subject.scene.id and summary.scene.is_cut == subject.scene.is_cut()
+  is_its_scene and any periods: List<Period> {
     moments = periods.map(period => period.moment)
     earlier: Int? = if moments.size > 1 { moments.size - 2 } else { none }
     subject.are_lightings(moments)
