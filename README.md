@@ -18,53 +18,59 @@ That needs Node 22.15 or later. Open http://127.0.0.1:8081/crew, sign in, and pr
 To try the audience's side, load the sample, open http://127.0.0.1:8081/ and enter `SAMPLE-0001`, `SAMPLE-0002` or `SAMPLE-0003`. They're the codes for seats G1, G2 and G12 at the sample's show on the night before it was loaded, and each works once. They're the same in every copy of the app, so anyone who has read this can use them. A sample that an earlier release loaded doesn't have them.
 
 ## What's proved
-`stet prove --thorough` proves these. The proofs take Stet's store on trust, and don't say that a call never panics.
+`stet prove --thorough` proves these. The proofs take Stet's store on trust, and don't say that a call never panics. They stop short of the screens: that a screen sends what was entered, and puts the right words, signs and colors to each answer, is only tested.
 
-Of all the saved rows, after every mutation, including any that's added later (`State.invariants` in src/state.stet). A new release also tests these on the rows that it finds, and won't start if one is false.
+**What's saved always fits together** (`State.invariants` in src/state.stet). A new release also tests these on the data that it finds, and won't start if one is false.
 - Each show is of a production that exists, each slip is for a seat at a show that exists, and each form has a slip.
 - No two scenes of a production share an id, and each lighting change is to every scene of a production or to some that it has.
 
-Of what every mutation may change, again including later ones (src/state.stet). These say nothing of rows that an earlier release saved.
+**No call can break these rules,** even one that's added later (src/state.stet). They say nothing of what an earlier release saved. That the crew's calls go through and save what was asked, such as a show's time or a change's time and scenes, is only tested.
 - A slip keeps its code until its show is canceled, and a show that has slips stays with its production.
 - A slip has at most one form, which is saved only after its show has ended, and is never changed or removed. It asks about exactly the scenes that were in the running order at curtain-up, and ticks only those, once each. The sample's made-up forms are checked for that as they're loaded.
 - A show is saved with its production's running time, and a new running time reaches the shows that are still to come.
-- A show that has ended stays ended and keeps its curtain-up. A show isn't changed or canceled once a form is back.
+- A show that has ended can't be reopened or given another curtain-up. Once a form is back, it can't be changed or canceled at all.
 - The seating doesn't change while there's a show.
 - No production or scene is removed. Once a production exists, a scene is put in or cut only from that moment on, which makes no difference to a show that began earlier. A new production may come with a past, as the sample does.
 - Only a stage manager changes productions, shows and slips.
 - Only a stage manager sets, changes or removes a name, their own included.
-- A lighting change is logged by a technician or a stage manager, in their own name, with the true time, naming no scene twice, and not yet withdrawn. After that it can only be withdrawn, once, by a stage manager or by its author while they may still log one, in their own name.
+- A lighting change is logged by a technician or a stage manager, in their own name, and names no scene twice. Its time of logging is the true one, but the time that it takes effect is whatever they enter.
+- A change is never rewritten or removed. It can be withdrawn once, by a stage manager or by its author if they're still a technician, and the log records who did that.
 
-Of the audience's two calls (src/questionnaire.stet). These start from the code as `codes.parse` read it, and compare codes by their SHA-256.
+**Opening and sending a form** (src/questionnaire.stet). How a typed code is read is only tested, and codes are compared by their SHA-256.
 - A code opens its own seat's form, with the scenes of its own show. It does so whenever it's unused and the show has ended, and nothing else opens a form.
 - A form is accepted exactly when its code would open and it ticks only that show's scenes, once each. The ticks and notes are saved as they were sent, for that code's seat, and no other form changes.
 
-Of who sees what (src/main.stet, src/access.stet, src/roles.stet and src/privacy.stet):
-- Just one function hands out saved forms, and it answers exactly the technicians and stage managers, as do the reports. The store's rules also look inside a new form, only to say whether it may be saved.
-- Just one function hands out saved codes. It answers exactly front of house and stage managers, until that show ends, so none of its codes works yet. The sheet of slips has each code beside its own seat, and none that works. Scheduling a show and loading the sample have their new codes in hand before saving them, and that they reply with just an id is only tested.
-- Neither of the audience's calls can reach those two functions.
-- What a saved form says makes no difference to a reply or a refusal from either of the audience's calls, or from the queries for one production, its scenes, its shows and their slips. That a form has come back isn't hidden. The list of productions is only tested, and a call that's added later needs a proof of its own.
+**Who sees what** (src/main.stet, src/access.stet, src/roles.stet and src/privacy.stet).
+- Technicians and stage managers can read the forms and the reports, and nobody else can.
+- Front of house and stage managers can read a show's saved codes until it ends, and nobody else can. That scheduling a show or loading the sample doesn't give its new codes away is only tested.
+- Each code on a sheet is beside its own seat, and doesn't work yet. That no seat is missing from the sheet is only tested.
+- Opening or sending a form can't read a saved form or another slip's code.
+- What a form says makes no difference to what a visitor is told when they open or send one, or to what front of house are told about one production, its scenes, its shows and their slips. For every other call, including the list of productions, that's only tested. That a form has come back isn't hidden.
 
-Of the figures, from the saved rows to the replies for a scene and for the overview (src/sightings.stet, against the definitions in src/reckoning.stet):
-- Every seat is listed, with the production's own seating to draw it in, and the overview has every scene that's in the running order, and marks exactly the others as cut. A seat's tally counts exactly the forms from that seat that were asked about the scene, at that production's shows that began under that lighting. Withdrawn changes and other scenes' changes make no difference.
+**Each seat's figures,** for a scene and for the overview (src/sightings.stet, against the definitions in src/reckoning.stet). A seat's tally is its number of forms, and how many of them spotted someone. The totals for a row, a half or the whole house are only tested, and so are each lighting's title and dates.
+- Every seat of the production is listed. The overview has every scene that's in the running order, and any other that it shows is marked as cut.
+- A seat's tally counts exactly the forms from that seat that were asked about the scene, at that production's shows that began under the chosen lighting. Withdrawn changes and other scenes' changes make no difference.
 - A scene's lightings are those that it was played under, oldest first and once each, and then the one that's in force. A seat's "before" is its tally under the one that the chosen one is compared with, and is empty if there's none. So lightings in between count on neither side.
-- Choosing a change shows the first of those lightings that had it. Comparing with a change uses that lighting too if it's earlier, and otherwise the one just before, as does an id that's unknown or withdrawn. The overview shows the lighting that's in force, compared with the one just before.
-- A scene's reply and its card get their verdicts from those tallies, by one function. A card has none exactly when there's no earlier lighting.
+- Choosing a change, to look at or to compare with, gives the first of those lightings that had it. If the one to compare with is unknown, withdrawn or not earlier, the lighting just before is used. What choosing "Original lighting" gives is only tested.
+- The overview has the lighting that's in force, compared with the one just before.
+- A comparison and a card get their verdicts from those tallies, in the same way. A card has none exactly when there's no earlier lighting.
 
-Of that verdict (src/verdict.stet). A matched seat has a form under both lightings.
+**The verdict** (src/verdict.stet). A matched seat has a form under both lightings.
 - It's never "Seen less often" unless some matched seat's own rate fell, or "Seen more often" unless one rose.
 - Seats that aren't matched can't make either of those, stop it or change its figures.
 - It says exactly which side has no forms. Otherwise it's "Too few forms to tell" exactly when the matched seats have under 20 on a side, and failing that, "Nobody was seen" exactly when no seat has a sighting.
-- Whether a difference is large enough to announce is only tested, and so are the figures that explain it.
+- Whether a difference is large enough to announce is only tested. So are the figures that explain it, and which way it goes when some seats fell and others rose.
 
-Of how a tally is shown (share/tally.stet and site/src/rates.stet):
-- A tally with no forms has no rate, isn't colored as "Nobody seen", and is never called an improvement. A comparison says exactly which side has no forms. A rate is within a point of the exact one, and is 0% or 100% only if that's exact.
-- A seat is marked as seen less or more exactly when it has forms on both sides and its exact rate fell or rose.
+**A seat's rate** (share/tally.stet and site/src/rates.stet).
+- A seat with no forms has no rate, and never counts as "Nobody seen".
+- A rate is within a point of the exact one, and is 0% or 100% only if that's exact.
+- A seat counts as seen less or more exactly when it has forms on both sides and its exact rate fell or rose.
+- It counts as unreported on a side exactly when it has no form under that side's lighting. It may have reported under another, even a later one.
 
-Of "Best seats", from the overview's reply to the two lists (site/src/best_seats.stet). Only scenes in the running order count, and there are no lists exactly when there's no such scene.
+**"Best seats"** (site/src/best_seats.stet). Only the scenes in the running order count, each under its lighting in force now, so sightings from before its last change don't. The lists are left out exactly when there's no such scene.
 - "Nobody seen" has exactly the seats with a form for every scene and no sighting in any. So it never has one that a card colors as seen or as unreported.
-- "Rarely seen" has exactly the seats with a sighting whose rate is under 24.5% in each scene that they've reported on. So it never has one that a card colors as 25% or more.
-- No seat is on both lines. Their order, their counts and drawing each list beside its own label are only tested.
+- "Rarely seen" has exactly the seats that have a sighting, and no scene with a rate of 24.5% or more. So it never has one that a card colors as 25% or more, but it may have one that a card shows as unreported.
+- No seat is on both lines. The seats' order and the counts are only tested.
 
 ## What's checked as it runs
 Every save is checked for these, and is refused if it breaks one:
