@@ -34,3 +34,37 @@ All of this was on the built server, with Chromium for the screens, apart from t
 - A visitor, a technician and front of house at each production screen's address. Demoting and disabling someone whose screen is open, two stage managers demoting each other at once, and a restart with a demoted ADMIN_EMAIL.
 - Two stage managers editing the seating, and canceling a show that was moved meanwhile. Planned and withdrawn changes under an open comparison, and a half-filled lighting form after a reload or Back.
 - Notes with emoji, markup and control characters, odd addresses, the clock changes and the year 2200. Sorting and filtering the table, printing slips, Czech, and a phone's width.
+
+## 9 January 2027, a second review, at 55e391b
+This looked where the review above didn't, and found three more small bugs. No wrong figure, lost form or leak was found. The code hasn't changed, so the two above are still open.
+
+### Bugs, worst first
+1. **A visitor who enters their own code can be thanked for another seat, and never get their form.**
+   - Input: after a show, open A1's code, tick a scene, and press Send just as the network drops. Six seconds later, press "This isn't my seat". The network comes back. Enter A2's code, and press "Continue".
+   - Right answer: A2's form, since that code is unused and its show has ended. A1's form may still arrive, since Send was pressed.
+   - What it did: about four seconds later it showed "Thank you, seat A1" and "Your answers help our technicians…". A2's form never appeared, and its code stayed unused. The visitor has to notice the seat and enter their code again, or A2 stays unreported.
+   - The same happened after a drop of ten seconds, and with no drop when Send took ten seconds. After a drop of a minute, A2's form opened as it should.
+2. **The Czech form gives its network warnings in English.**
+   - Input: open `/?lang=cs`, enter a code that works, cut the connection to the server, and press "Odeslat".
+   - Right answer: warnings in Czech. README.md says that the audience's page is in Czech, and these tell the visitor how not to lose their form.
+   - What it did: after four seconds it said "Waiting for the server. Please keep this page open.", with a button "Dismiss". After 29 it added "The server isn't answering, so your change may not have been saved. This page will keep checking." Nothing in Czech said that anything was wrong. With the browser itself offline, a Czech message did follow the first English one, after about 28 seconds.
+3. **On a phone, a long scene title pushes the lighting log off the screen.**
+   - Input: add a scene "The astronomical clock wakes and its twelve apostles step out to dance", which has 70 of the 80 characters allowed. Log a change to it, and open "Lighting" at a width of 390 pixels.
+   - Right answer: the entry fits, as long titles do on the overview, the scene's screen and "Set-up".
+   - What it did: the page was 492 pixels wide and scrolled sideways. The title was cut off, and "Withdraw…" was wholly out of sight.
+
+### For the owner to decide
+Each of these was tried.
+- **Unsaved seating is dropped with no warning, even by the link "schedule a show" just under it.** The plan redraws as you type, so it looks saved. Follow that link and schedule, and the old seating is fixed and gets the slips. Canceling every show frees it, but only until a form is back.
+- **A saved address for "Original lighting" can come to show something else.** In the sample, log a change to "Under the Vltava" dated before its first show. An open screen on "Original lighting" jumps to the lighting in force, from 40% to 3%. A comparison with it falls back to the lighting just before. Both are labeled correctly, and the first lighting is still there under the change's name, but nothing says that the choice was dropped.
+- **Searching a scene's table for "50%" finds nothing,** though its cells say "50%". "50" finds them.
+- **A new ADMIN_EMAIL adds a stage manager even while others can sign in,** and the old one stays. README.md mentions only the case in which none can.
+
+### What else was tried
+All of this was on the built server, with Chromium for the screens.
+- Invitations that were repeated, withdrawn, disabled or sent to a member's address, links used twice or after a change of password, and a crew of 138. Signing out and then pressing Back, or looking at another tab.
+- Asking for a sheet and opening one of its codes every 20 ms across the show's end: they were never both given. Another visitor's idempotency key, and looking for a used code in the server's log.
+- Upgrading data from the first release (45c3cd6), with overlapping shows and a change that named a scene twice, while a visitor's form was open. Every tally stayed, and the form arrived. A second server on the same data, and a journal cut short, were both refused.
+- Plain HTTP under a local name, lost replies, and browsers set to Czech, Slovak, German, Arabic and Thai.
+- 1,540 forms with the longest notes in 40 s, under an open overview of 1,040 seats and 30 scenes. It kept up, and no form took over 0.2 s.
+- Dragging a scene past one that's cut, double clicks on "Cut" and "Log the change", typing during a slow save, dates entered by keyboard, odd numbers in "Set-up", going Back to another production's lighting form, and a table's filter across lightings.
