@@ -9,6 +9,8 @@ import ./main { play }
 import ./people { technician, usher }
 import ./productions { add_production }
 import ./questionnaire { report }
+import ./sample
+import ./sample_story { SampleScene }
 import ./scene { Wording }
 import ./scenes
 import ./shows { at, march }
@@ -181,6 +183,53 @@ test "a new lighting or a new scene clears no seat until that seat has reported 
     expect lines(tab) == ["Nobody seen: no seats", "Rarely seen (1): A2"]
     boss.send(Server.scenes.set_cut(id, 3, true))
     expect lines(tab) == ["Nobody seen (1): A1", "Rarely seen (1): A2"]
+  })
+}
+
+const no_seats: List<Text> = ["Nobody seen: no seats", "Rarely seen: no seats"]
+
+test "a change to the sample's night flight recommends no seat until it's withdrawn"
+    with test_tabs {
+  set_time_limit(2m)
+  play(() => {
+    boss = manager()
+    id = boss.send(Server.sample.load())
+    tab = boss.open_tab("/crew/{id}")
+    as_loaded: List<Text> = [
+      "Nobody seen (4): A3, C1, D5, F4",
+      "Rarely seen (6): A2, A6, B2, B5, E9, E12",
+    ]
+    expect lines(tab) == as_loaded
+    expect tab.texts(css(".best-seats hgroup p"))
+      == ["A seat is listed once it has reported on every scene as it's lit now."]
+
+    // A8 spotted someone in that scene on 7 forms of 9.
+    change = log_change(boss, id, "Drape", 1, clock: at(9), scope: :only([SampleScene.flight.id()]))
+    expect lines(tab) == no_seats
+    boss.send(Server.lighting.withdraw(id, change))
+    expect lines(tab) == as_loaded
+  })
+}
+
+test "a seat that's rarely seen waits for a form on a new lighting, and on a new scene"
+    with test_tabs {
+  play(() => {
+    run = play_run([2], 6)
+    (boss, id) = (manager(), run.production_id)
+    run.report_all(1, in_fish: ["A1"], in_moon: ["A1"])
+    for night in 2..=5 { run.report_all(night, in_fish: ["A1"]) }
+    tab = boss.open_tab(run.address())
+    expect lines(tab) == ["Nobody seen (1): A2", "Rarely seen: no seats"]
+
+    _ = log_change(boss, id, "Drape", 6, scope: :only([fish]))
+    expect lines(tab) == no_seats
+    report(run.shows[5], "A1", [])
+    expect lines(tab) == ["Nobody seen: no seats", "Rarely seen (1): A1"]
+
+    boss.send(Server.scenes.add(id, Wording { title: "Umbrellas", reminder: "" }))
+    expect lines(tab) == no_seats
+    boss.send(Server.scenes.set_cut(id, 3, true))
+    expect lines(tab) == ["Nobody seen: no seats", "Rarely seen (1): A1"]
   })
 }
 
