@@ -25,13 +25,13 @@ fn lines_of(overview: Overview) -> Lines? {
     every seat in lines.nobody_seen { not lines.rarely_seen.has(seat) }
   }
 
-  // Nobody is sent to a seat that the card of a scene being played speaks against.
+  // Nobody is sent to a seat that the card of a scene being played speaks against, or shows as
+  // unreported.
   claim if result is some(lines) {
     every summary in overview.scenes {
       summary.scene.is_cut or every it in summary.seats {
         (heat(it.tally) is :clear or not lines.nobody_seen.has(it.seat))
-          and (heat(it.tally) is :clear | :faint | :unreported
-            or not lines.rarely_seen.has(it.seat))
+          and (heat(it.tally) is :clear | :faint or not lines.rarely_seen.has(it.seat))
       }
     }
   }
