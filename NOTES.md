@@ -1,8 +1,7 @@
 # Notes
 
 ## Open questions
-1. **Is it right that "Nobody seen" waits for forms?** The ticket for "Best seats" puts every seat with no sighting on that line. That would include seats that nobody has reported from, which rule 5 forbids, so the rule was kept: a seat also needs a form for every scene in the running order, under that scene's lighting in force. After a lighting change or a new scene, the line therefore says "no seats" until forms come back from the next show. Should the seats that are waiting get a line of their own?
-2. **Should "Rarely seen" wait too?** It follows the ticket, since it doesn't say that nobody was seen. So a seat can be on it while one scene has no form from it, even if that scene was often seen from there before its last change.
+None.
 
 ## Rules that must always hold
 1. Each slip's code belongs to one seat at one show, and never moves to another.
@@ -19,7 +18,7 @@
 12. Where people sat never makes a verdict. No screen announces a fall unless some matched seat's own rate fell, or a rise unless one rose. A matched seat has a form under both lightings.
 13. Each side of a comparison counts exactly the forms of the shows that began under its own lighting. Lightings in between count on neither side.
 14. A seat is never under "Nobody seen" while the card of a scene in the running order shows a sighting from it.
-15. No seat is on both lines of "Best seats", and none is on either while its rate in a scene of the running order is 25% or more.
+15. No seat is on both lines of "Best seats". None is on either while its rate in a scene of the running order is 25% or more, or while the card of such a scene shows it as unreported.
 16. People do only what this table allows.
 
 | | Visitor | Front of house | Technician | Stage manager |
@@ -70,8 +69,9 @@
 - When both sides have forms, the whole house's two rates are given too, counting every form. A single seat's rates are compared exactly.
 - A card on the overview gives the verdict of its scene's default comparison, or "No before and after yet" if there's no earlier lighting. Only "Seen less often" and "Seen more often" get an arrow and a color.
 - "Best seats" is below the overview's cards, unless no scene is in the running order. It goes by those scenes alone, each by itself and under its own lighting in force, and follows changes as the cards do.
-  - "Nobody seen" has the seats with a form for every one of those scenes, and no sighting in any.
-  - "Rarely seen" has the seats with a sighting, and no scene in which their rate is 25% or more as the diagrams round it. So 24.5% is too much.
+  - A seat is on a line only once it has a form for every one of those scenes. Seats that are waiting for one get no line of their own.
+  - "Nobody seen" has those with no sighting in any scene.
+  - "Rarely seen" has those with a sighting, and no scene in which their rate is 25% or more as the diagrams round it. So 24.5% is too much.
   - A line gives its count and its seats, by row and then by number, or else says "no seats". A long one wraps.
 - "Where it changed" has a line for each row, and then for the left and right halves of the house, where an odd row's middle seat is on the left. A line counts all of its seats, matched or not, and gets no verdict.
 - The two large diagrams name each seat, as the warning about unreported seats does. A lighting's dates stay on one line.

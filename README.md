@@ -69,7 +69,7 @@ To try the audience's side, load the sample, open http://127.0.0.1:8081/ and ent
 
 **"Best seats"** (site/src/best_seats.stet). Only the scenes in the running order count, each under its lighting in force now, so sightings from before its last change don't. The lists are left out exactly when there's no such scene.
 - "Nobody seen" has exactly the seats with a form for every scene and no sighting in any. So it never has one that a card colors as seen or as unreported.
-- "Rarely seen" has exactly the seats that have a sighting, and no scene with a rate of 24.5% or more. So it never has one that a card colors as 25% or more, but it may have one that a card shows as unreported.
+- "Rarely seen" has exactly the seats with a form for every scene, a sighting in some, and none with a rate of 24.5% or more. So it never has one that a card colors as 25% or more, or as unreported.
 - No seat is on both lines. The seats' order and the counts are only tested.
 
 ## What's checked as it runs
@@ -99,7 +99,7 @@ The Czech hasn't been read by a native speaker. It covers just the audience's pa
 ## Limits that the rules leave
 - **A bad night or a new cast can still pass for an effect.** The verdict allows for chance and for where people sat, but not for anything else that differed between the shows. Chance alone still gets through now and then, and more often if you try many comparisons.
 - **A small effect takes many shows to detect.** "No clear change" doesn't mean that a change did nothing. Several small fixes may only show when they're compared with the lighting before them all.
-- **"Best seats" can rest on few forms.** One for each scene is enough for "Nobody seen", and a lighting change empties that line until forms come back under it. A seat can be under "Rarely seen" with no form yet for one of the scenes.
+- **"Best seats" can rest on few forms.** One for each scene is enough for "Nobody seen", and a lighting change or a new scene empties both lines until forms come back for it.
 - **Whoever kept a printed slip can still use it,** and that includes the crew. So can someone who copied the sheet before the show ended. A slip that's lost after the show isn't replaced.
 - **Codes don't expire,** so a form can arrive years late. It's still judged under its own show's lighting.
 - **Wrong codes aren't limited.** A code has 50 random bits. With 100,000 unused ones, someone trying 5,000 a second would find about one a month, and could return that seat's form.

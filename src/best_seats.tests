@@ -19,6 +19,7 @@ with scenarios
 
 const fish = 1
 const moon = 2
+const no_seats: List<Text> = ["Nobody seen: no seats", "Rarely seen: no seats"]
 
 data Run { production_id: Text, seats: List<Text>, shows: List<Text> }
 
@@ -175,18 +176,18 @@ test "a new lighting or a new scene clears no seat until that seat has reported 
 
     // A1 spotted someone every night, and nobody knows yet whether the drape has helped.
     _ = log_change(boss, id, "Drape", 6, scope: :only([fish]))
-    expect lines(tab) == ["Nobody seen: no seats", "Rarely seen (1): A2"]
+    expect lines(tab) == no_seats
     report(run.shows[5], "A1", [])
+    expect lines(tab) == ["Nobody seen (1): A1", "Rarely seen: no seats"]
+    report(run.shows[5], "A2", [])
     expect lines(tab) == ["Nobody seen (1): A1", "Rarely seen (1): A2"]
 
     boss.send(Server.scenes.add(id, Wording { title: "Umbrellas", reminder: "" }))
-    expect lines(tab) == ["Nobody seen: no seats", "Rarely seen (1): A2"]
+    expect lines(tab) == no_seats
     boss.send(Server.scenes.set_cut(id, 3, true))
     expect lines(tab) == ["Nobody seen (1): A1", "Rarely seen (1): A2"]
   })
 }
-
-const no_seats: List<Text> = ["Nobody seen: no seats", "Rarely seen: no seats"]
 
 test "a change to the sample's night flight recommends no seat until it's withdrawn"
     with test_tabs {

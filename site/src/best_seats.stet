@@ -49,10 +49,10 @@ fn lines_of(overview: Overview) -> Lines? {
   }
 
   Marks { unreported, seen, often_seen } = marks_of(results)
-  seats = overview.seating.seats()
+  reported = overview.seating.seats().filter(seat => not unreported.has(seat))
   Lines {
-    nobody_seen: seats.filter(seat => not seen.has(seat) and not unreported.has(seat)),
-    rarely_seen: seats.filter(seat => seen.has(seat) and not often_seen.has(seat)),
+    nobody_seen: reported.filter(seat => not seen.has(seat)),
+    rarely_seen: reported.filter(seat => seen.has(seat) and not often_seen.has(seat)),
   }
 }
 
@@ -84,9 +84,7 @@ pub view BestSeats(overview: Overview) {
   <section class="best-seats">
     <hgroup>
       <h2>"Best seats"</h2>
-      <p>
-        "A seat with no sighting is listed once it has reported on every scene as it's lit now."
-      </p>
+      <p>"A seat is listed once it has reported on every scene as it's lit now."</p>
     </hgroup>
     <Line label="Nobody seen" seats={lines.nobody_seen}/>
     <Line label="Rarely seen" seats={lines.rarely_seen}/>
@@ -121,7 +119,7 @@ spec fn is_rarely_seen(overview: Overview, seat: Seat) -> Bool {
 
   has_sighting and every summary in overview.scenes {
     summary.scene.is_cut or every it in summary.seats {
-      if it.seat == seat { not reaches_a_quarter(it.tally) }
+      if it.seat == seat { it.tally.returned > 0 and not reaches_a_quarter(it.tally) }
     }
   }
 }
