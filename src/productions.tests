@@ -1,8 +1,10 @@
-import test_tabs { css }
+import test_tabs { BrowserTab, css }
 import server/scenarios { TestClient }
 import ./account { manager }
 import ./main { play }
 import ./people { technician, usher }
+import ./scenes { add_faust }
+import ./shows { add_show }
 
 with scenarios
 
@@ -93,5 +95,51 @@ test "a production is renamed, archived and brought back" with test_tabs {
     tab.click("Take out of the archive")
     tab.click("Productions")
     expect tab.texts(css("main > .cards h2")) == ["Mephisto"]
+  })
+}
+
+// ## Seating that hasn't been saved
+
+const unsaved = "This seating hasn't been saved."
+
+fn is_asking(tab: BrowserTab) -> Bool { tab.is_visible("Leave without saving the seating?") }
+
+test "a stage manager who goes to schedule a show is asked, stays and saves the seating"
+    with test_tabs {
+  play(() => {
+    boss = manager()
+    faust = add_faust(boss)
+    tab = boss.open_tab("/crew/{faust}/setup")
+    expect not tab.is_visible(unsaved)
+    tab.type("Seats in row A", "7")
+    expect tab.is_visible(unsaved)
+    tab.click("schedule a show")
+    expect is_asking(tab)
+    tab.click("Stay")
+    expect tab.value("Seats in row A") == "7"
+
+    tab.click("Save seating")
+    expect not tab.is_visible(unsaved)
+    tab.click("schedule a show")
+    expect not is_asking(tab) and tab.address() == "/crew/{faust}/shows"
+    expect boss.send(Server.shows.slips(add_show(boss, faust, 1))).slips.size == 10
+  })
+}
+
+test "a seating that's typed back counts as saved, and leaving saves nothing" with test_tabs {
+  play(() => {
+    boss = manager()
+    faust = add_faust(boss)
+    tab = boss.open_tab("/crew/{faust}/setup")
+    tab.type("Seats in row A", "7")
+    tab.type("Seats in row A", "2")
+    expect not tab.is_visible(unsaved)
+    tab.click("Center aisle")
+    tab.click("Lighting")
+    expect is_asking(tab)
+    tab.click("Leave")
+    expect tab.address() == "/crew/{faust}/lighting"
+    expect boss.send(Server.productions.seating_of(faust))
+      == Seating { rows: [2, 3], has_aisle: false }
   })
 }
