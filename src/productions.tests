@@ -1,5 +1,6 @@
 import test_tabs { BrowserTab, css }
 import server/scenarios { TestClient }
+import ../share/seating { row_letter }
 import ./account { manager }
 import ./main { play }
 import ./people { technician, usher }
@@ -142,4 +143,83 @@ test "a seating that's typed back counts as saved, and leaving saves nothing" wi
     expect boss.send(Server.productions.seating_of(faust))
       == Seating { rows: [2, 3], has_aisle: false }
   })
+}
+
+// There are few sizes, so that steps often undo each other. A row of 0 can't be saved.
+type TypedSize = Int where 0 <= it <= 3
+type SeatingStep = first_row(TypedSize) | last_row(TypedSize) | add_row | remove_row | aisle | save
+type SeatingSteps = List<SeatingStep> where it.size <= 6
+
+data Typed { rows: List<Int>, has_aisle: Bool }
+
+// Takes the step in the form, and in `typed`.
+fn take_step(tab: BrowserTab, step: SeatingStep, edit typed: Typed) {
+  last = typed.rows.size - 1
+  match step {
+    :first_row(size) | :last_row(size) => {
+      index = if step is :first_row(_) { 0 } else { last }
+      tab.type("Seats in row {row_letter(index + 1)}", "{size}")
+      typed.rows[index] = size
+    }
+    :add_row => {
+      tab.click("Add a row")
+      typed.rows.push(if typed.rows[last] == 0 { 10 } else { typed.rows[last] })
+    }
+    :remove_row => if last > 0 {
+      tab.click("Remove the last row")
+      _ = typed.rows.pop()
+    }
+    :aisle => {
+      tab.click("Center aisle")
+      typed.has_aisle = not typed.has_aisle
+    }
+    :save => tab.click("Save seating")
+  }
+}
+
+fn saved_seating(boss: TestClient, production_id: Str) -> Typed {
+  saved = boss.send(Server.productions.seating_of(production_id))
+  Typed { rows: saved.rows.map(size => Int(size)), has_aisle: saved.has_aisle }
+}
+
+// This takes the links from the screen, so it finds any that's added.
+test "the screen warns, and every link asks, exactly when the seating differs from what's saved" (
+  steps: SeatingSteps,
+  link: u8,
+) with test_tabs {
+  set_time_limit(2m)
+  play(() => {
+    boss = manager()
+    faust = add_faust(boss)
+    tab = boss.open_tab("/crew/{faust}/setup")
+    var typed = saved_seating(boss, faust)
+    for step in steps {
+      take_step(tab, step, edit typed)
+      expect tab.is_visible(unsaved) == (typed != saved_seating(boss, faust))
+    }
+
+    (saved, address, screen) = (saved_seating(boss, faust), tab.address(), tab.screen())
+    tab.click("Stage manager")
+    links = tab.texts(css("a:not([aria-current][href$='/setup'])"))
+    tab.press("escape")
+    if typed != saved {
+      for label in links {
+        follow(tab, label)
+        expect is_asking(tab)
+        tab.click("Stay")
+        expect (tab.address(), tab.screen()) == (address, screen)
+      }
+    }
+
+    follow(tab, links[Int(link) % links.size])
+    if typed != saved { tab.click("Leave") }
+    expect not is_asking(tab) and tab.address() != address
+    expect saved_seating(boss, faust) == saved
+  })
+}
+
+// A link that isn't showing is in the account's menu.
+fn follow(tab: BrowserTab, label: Str) {
+  if not tab.is_visible(css("a", text: label)) { tab.click("Stage manager") }
+  tab.click(css("a", text: label))
 }
