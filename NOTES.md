@@ -41,6 +41,7 @@ None.
 - Technicians and front of house see their name on their account's screen, and are told to ask a stage manager to change it.
 - Every date and time is Prague's, wherever the reader is. Every date on a screen or in a refusal has its year. A span within one year gives it once, at its end, and a span across years gives both.
 - Rows are lettered from the stage, and seats are numbered from the left as you face it. There can be 26 rows of 40, and a new production starts with the newest one's seating.
+- While the seating in "Set-up" differs from what's saved, even by a row that's blank or too long, the screen says "This seating hasn't been saved." Any link, Back or a reload then asks first. Staying keeps what was typed, and leaving saves nothing. No other form asks.
 - A show can't be scheduled for a time that has passed, to overlap another of its production, or before there are scenes.
 - A show ends when its production's running time is up. Changing that time affects the shows that haven't begun, and any that's moved afterward. A longer time is refused if it would run one show into the next.
 - A show can be moved until it has ended, and canceled until a form is back. One that's moved keeps its codes, and a canceled one's stop working.

@@ -84,6 +84,7 @@ Every save is checked for these, and is refused if it breaks one:
 - The verdict's arithmetic, against NOTES.md's formulas in floating point, on generated houses. In simulations of the sample's house, a change that did nothing is announced no more than one time in twenty, even with only the front rows sold afterward.
 - What each screen sends and shows, against figures that were worked out by hand. That includes the verdict's words, the list of changes, the table of rows and halves, drawing each tally at its own seat, that only the Send button sends a form, and that a sent form leaves no sign on the device.
 - That "Best seats" follows forms, lighting changes, withdrawals and cuts without a reload, and that the largest house's list wraps on a phone.
+- That "Set-up" warns of an unsaved seating, and asks at each of its links, exactly while the form differs from what's saved, on generated edits.
 - That a sheet that's left open loses its codes, even in a tab that's hidden or offline. Such a tab goes by its device's clock, and by the last end that it heard of.
 - That dates are Prague's and have their year, for readers abroad and around New Year.
 - That a show can't be scheduled in the past, and that a time that's free isn't refused.

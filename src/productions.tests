@@ -1,5 +1,5 @@
 import test_tabs { BrowserTab, css }
-import server/scenarios { TestClient }
+import server/scenarios { TestClient, wait }
 import ../share/seating { row_letter }
 import ./account { manager }
 import ./main { play }
@@ -222,4 +222,46 @@ test "the screen warns, and every link asks, exactly when the seating differs fr
 fn follow(tab: BrowserTab, label: Str) {
   if not tab.is_visible(css("a", text: label)) { tab.click("Stage manager") }
   tab.click(css("a", text: label))
+}
+
+test "the warning follows what another stage manager saves, and goes with the form" with test_tabs {
+  play(() => {
+    boss = manager()
+    faust = add_faust(boss)
+    (tab, other) = (boss.open_tab("/crew/{faust}/setup"), boss.open_tab("/crew/{faust}/setup"))
+    tab.type("Seats in row A", "7")
+    other.type("Seats in row A", "7")
+    other.click("Save seating")
+    wait(3s)
+    expect not tab.is_visible(unsaved)
+
+    tab.type("Seats in row A", "")
+    wait(3s)
+    expect tab.is_visible(unsaved) and not other.is_visible(unsaved)
+    tab.click("Lighting")
+    expect is_asking(tab)
+    _ = add_show(boss, faust, 1)
+    wait(3s)
+    expect not is_asking(tab) and not tab.is_visible(unsaved)
+    tab.click("Lighting")
+    expect tab.address() == "/crew/{faust}/lighting"
+  })
+}
+
+test "Back asks too, and a seating that was left doesn't come back" with test_tabs {
+  play(() => {
+    boss = manager()
+    faust = add_faust(boss)
+    tab = boss.open_tab("/crew/{faust}/shows")
+    tab.click("Set-up")
+    tab.type("Seats in row A", "7")
+    tab.back()
+    tab.press("escape")
+    expect tab.address() == "/crew/{faust}/setup" and tab.value("Seats in row A") == "7"
+    tab.back()
+    tab.click("Leave")
+    expect tab.address() == "/crew/{faust}/shows"
+    tab.click("Set-up")
+    expect tab.value("Seats in row A") == "2" and not tab.is_visible(unsaved)
+  })
 }

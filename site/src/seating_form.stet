@@ -1,12 +1,28 @@
 // The stage manager's editor for a production's rows of seats.
 import editing { Draft }
+import router
+import widgets/dialog
 import widgets/toasts
 import ../../share/seating { max_rows, row_letter, Seating }
 import ../../src/productions
 import ./seat_map { SeatMap, SeatShape }
 
+const leave_question = "Leave without saving the seating?"
+
 pub view SeatingForm(production_id: Text, saved: Seating) {
   var draft = Draft.of(saved)
+
+  // The plan redraws as they type, so it looks saved, and the first show fixes whatever is.
+  live is_unsaved = @draft.value() != saved
+  live leaving = router.hold_before_leaving(@is_unsaved, leave_question)
+
+  task ask {
+    run while @leaving.is_held
+
+    is_sure =
+      await dialog.confirm(leave_question, accept: "Leave", decline: "Stay", is_destructive: true)
+    if is_sure { @leaving.go_on() } else { @leaving.cancel() }
+  }
 
   fn add_row() {
     size = @draft.rows.last()?.value() else 10
@@ -46,6 +62,7 @@ pub view SeatingForm(production_id: Text, saved: Seating) {
       </button>
       <label><input type="checkbox" checked={edit @draft.has_aisle}/>"Center aisle"</label>
     </div>
+    if @is_unsaved { <p class="alert warning" role="status">"This seating hasn't been saved."</p> }
     <footer><button>"Save seating"</button></footer>
   </form>
 }
