@@ -1,6 +1,7 @@
 import calls { Edit, ExportCall }
 import tasks
-import test_tabs { BrowserTab, css, open_tab }
+import test_server { every_time, NetworkMode }
+import test_tabs { becomes_true, BrowserTab, css, open_tab }
 import server/scenarios { anonymous, kill, Reply, start, stored_rows, TestClient, wait }
 import ../share/tally { Tally }
 import ./account { manager }
@@ -384,5 +385,81 @@ test "the crew watch the forms come back, and are offered only the slips of show
     expect tab.is_disabled("Change Mon 1 Mar 2027, 20:00")
     expect not tab.is_visible("Slips for Mon 1 Mar 2027, 20:00")
     expect tab.is_visible("Slips for Tue 2 Mar 2027, 20:00")
+  })
+}
+
+// ## A send that's slow
+
+// Returns Faust and a show of it that has ended.
+fn ended_show() -> (Text, Text) {
+  boss = manager()
+  faust = add_faust(boss)
+  show = add_show(boss, faust, 1)
+  wait(11h)
+  (faust, show)
+}
+
+// Goes back to the code's field if the page allows it, and says whether that's showing.
+fn go_back(tab: BrowserTab) -> Bool {
+  for button in ["This isn't my seat", "Enter another slip's code"] {
+    if tab.is_visible(button) and tab.is_enabled(button) { tab.click(button) }
+  }
+
+  tab.is_visible("The code on your program slip")
+}
+
+// Presses Send in an outage, and enters the next code as soon as the page and the network allow.
+fn send_and_move_on(tab: BrowserTab, fault: NetworkMode, outage: Duration, next_code: Str) {
+  tab.set_network(fault)
+  tab.click("Send 1 sighting")
+  wait(6s)
+  _ = go_back(tab)
+  wait(outage - 6s)
+  tab.set_network(:ok)
+  expect becomes_true(1m, () => go_back(tab))
+  expect not tab.screen().contains(used)
+  enter(tab, next_code)
+  expect becomes_true(1m, () => tab.texts(css(".stub b")) == ["A2"])
+}
+
+fn seats_that_spotted(production_id: Str, scene_id: Int) -> List<Text> {
+  seats = manager().send(Server.sightings.of_scene(production_id, scene_id, "")).seats
+  seats.filter(it => it.tally.spotted > 0).map(it => it.seat.label())
+}
+
+const outages: List<(NetworkMode, Duration)> = [
+  (:late_request(10s), 6s),
+  (:lost_request(every_time), 10s),
+  (:offline, 6s),
+]
+
+test "a visitor who sent the wrong seat's form in an outage still gets their own" with test_tabs {
+  play(() => {
+    ((faust, show), tab) = (ended_show(), open_tab("/"))
+    enter(tab, slip_at(show, "A1"))
+    tab.click("Fish")
+    (fault, outage) = outages[each(0..outages.size)]
+    send_and_move_on(tab, fault, outage, slip_at(show, "A2"))
+    tab.click("Moon")
+    wait(1m)
+    expect tab.texts(css(".stub b")) == ["A2"] and tab.is_checked("Moon")
+    tab.click("Send 1 sighting")
+    expect tab.is_visible("Thank you, seat A2") and stored_rows("forms").size == 2
+    expect seats_that_spotted(faust, fish) == ["A1"] and seats_that_spotted(faust, moon) == ["A2"]
+  })
+}
+
+test "a late refusal of one code isn't shown on the next code's form" with test_tabs {
+  play(() => {
+    ((_, show), tab) = (ended_show(), open_tab("/"))
+    enter(tab, slip_at(show, "A1"))
+    tab.click("Fish")
+    report(show, "A1", [])
+    (fault, outage) = outages[each(0..outages.size)]
+    send_and_move_on(tab, fault, outage, slip_at(show, "A2"))
+    wait(1m)
+    expect not tab.screen().contains(used)
+    tab.click("Send: I saw nobody")
+    expect tab.is_visible("Thank you, seat A2") and not tab.screen().contains(used)
   })
 }
