@@ -463,3 +463,102 @@ test "a late refusal of one code isn't shown on the next code's form" with test_
     expect tab.is_visible("Thank you, seat A2") and not tab.screen().contains(used)
   })
 }
+
+type Trouble =
+  | late_request
+  | late_reply
+  | lost_sends
+  | lost_answers
+  | no_calls
+  | no_replies
+  | offline
+
+type OutageSeconds = Int where 6 <= it <= 70
+
+fn cause(tab: BrowserTab, trouble: Trouble, outage: Duration) {
+  match trouble {
+    :late_request => tab.set_network(:late_request(outage))
+    :late_reply => tab.set_network(:late_reply(outage))
+    :lost_sends => tab.set_network(:lost_request(every_time))
+    :lost_answers => tab.set_network(:lost_reply(every_time))
+    :no_calls => tab.set_network(:lost_request(every_time), only: "/_calls/")
+    :no_replies => tab.set_network(:lost_reply(every_time), only: "/_calls/")
+    :offline => tab.set_network(:offline)
+  }
+}
+
+// What a visitor may do while they wait.
+type Fidget = nothing | wrong_seat | dismiss | home_link | browser_back | reload
+
+fn fidget(tab: BrowserTab, how: Fidget) {
+  match how {
+    :nothing => {}
+    :wrong_seat => _ = go_back(tab)
+    :dismiss => if tab.count("Dismiss") == 1 { tab.click("Dismiss") }
+    :home_link => tab.click("Seen From Your Seat")
+    :browser_back => tab.back()
+    :reload => tab.reload()
+  }
+}
+
+// All that's shown for that code, with its seat's name left out: the form, and then the thanks.
+fn screens_for(tab: BrowserTab, code: Str, seat: Str, pause: Duration) -> List<Text> {
+  enter(tab, code)
+  expect becomes_true(1m, () => tab.texts(css(".stub b")) == [seat])
+  wait(pause)
+  form = tab.screen()
+  tab.click("Send: I saw nobody")
+  wait(1m)
+  expect tab.is_visible("Thank you, seat {seat}")
+  [form, tab.screen()].map(screen => screen.replace(seat, ""))
+}
+
+fn check_next_code(
+  trouble: Trouble,
+  outage: Duration,
+  how: Fidget,
+  is_used: Bool,
+  pause: Duration,
+) {
+  play(() => {
+    // This gives Back another screen to go to.
+    ((_, show), tab) = (ended_show(), open_tab("/forgot-password"))
+    tab.click("Seen From Your Seat")
+    enter(tab, slip_at(show, "A1"))
+    tab.click("Fish")
+    if is_used { report(show, "A1", []) }
+    cause(tab, trouble, outage)
+    tab.click("Send 1 sighting")
+    wait(6s)
+    fidget(tab, how)
+    wait(outage - 6s)
+    tab.set_network(:ok)
+    expect becomes_true(1m, () => {
+      if tab.address() != "/" { tab.click("Seen From Your Seat") }
+      go_back(tab)
+    })
+
+    expect not tab.screen().contains(used)
+    expect screens_for(tab, slip_at(show, "A2"), "A2", pause)
+      == screens_for(open_tab("/", browser: "new phone"), slip_at(show, "B1"), "B1", 0s)
+  })
+}
+
+test "the next code gets just what a new phone would show, whatever became of the last form" (
+  trouble: Trouble,
+  seconds: OutageSeconds,
+  how: Fidget,
+  is_used: Bool,
+  is_hurried: Bool,
+) with test_tabs {
+  set_time_limit(2m)
+  check_next_code(trouble, 1s * seconds, how, is_used, if is_hurried { 0s } else { 1m })
+}
+
+test "no way of leaving a form brings its late answer along" with test_tabs {
+  check_next_code(:lost_sends, 6s, Fidget.all[each(0..Fidget.all.size)], true, 0s)
+}
+
+test "the news that a form was saved after all isn't shown for the next code" with test_tabs {
+  check_next_code(:no_replies, 40s, :nothing, false, 0s)
+}
