@@ -19,7 +19,8 @@ None.
 13. Each side of a comparison counts exactly the forms of the shows that began under its own lighting. Lightings in between count on neither side.
 14. A seat is never under "Nobody seen" while the card of a scene in the running order shows a sighting from it.
 15. No seat is on both lines of "Best seats". None is on either while its rate in a scene of the running order is 25% or more, or while the card of such a scene shows it as unreported.
-16. People do only what this table allows.
+16. A visitor is only thanked for the seat whose code they entered last. Once a form has been left, its answer never replaces the screen or passes for one about another code.
+17. People do only what this table allows.
 
 | | Visitor | Front of house | Technician | Stage manager |
 |-|-|-|-|-|
@@ -54,6 +55,8 @@ None.
 - A scene may be reworded after it has been played, and its earlier forms stay with it.
 - A form with nothing ticked counts, as a report that nobody was seen. Each tick may have a note of up to 200 characters.
 - Only the Send button sends a form. Enter in a note or on a tick does nothing.
+- While a form is being sent, "This isn't my seat" is disabled and Back does nothing, until the send has succeeded or failed. If it fails, the reason is shown on that form, and goes with it.
+- Leaving a form or opening one clears the page's warnings. After a reload during a send, the warning that it may not have been saved stays until a code opens a form.
 - A lighting change applies to the scenes that it names, which may be cut, or to every scene. It may be logged late or ahead of time. One that takes effect exactly at curtain-up is in force for that show, and one that's made during a show counts from the next.
 - The lighting log has no limit on its number of entries.
 - The lighting form suggests the time now. Once a date or a time is entered, there or for a show, neither moves by itself.

@@ -83,6 +83,7 @@ Every save is checked for these, and is refused if it breaks one:
 - The rest of a scene's report: each lighting's total for the whole house, its shows and changes, the notes, and where "Original lighting" leads, whether it's shown or compared with. The totals, shows, notes and seats are compared with a model (src/season.tests) on generated seasons, with several seats, cut scenes, and withdrawn, planned and other scenes' changes, both directly and through the server.
 - The verdict's arithmetic, against NOTES.md's formulas in floating point, on generated houses. In simulations of the sample's house, a change that did nothing is announced no more than one time in twenty, even with only the front rows sold afterward.
 - What each screen sends and shows, against figures that were worked out by hand. That includes the verdict's words, the list of changes, the table of rows and halves, drawing each tally at its own seat, that only the Send button sends a form, and that a sent form leaves no sign on the device.
+- That a visitor is only thanked for their last code, and that a slow send's answer never shows on the next code's form, in generated outages.
 - That "Best seats" follows forms, lighting changes, withdrawals and cuts without a reload, and that the largest house's list wraps on a phone.
 - That "Set-up" warns of an unsaved seating, and asks at each of its links, exactly while the form differs from what's saved, on generated edits.
 - That a sheet that's left open loses its codes, even in a tab that's hidden or offline. Such a tab goes by its device's clock, and by the last end that it heard of.

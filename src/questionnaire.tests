@@ -562,3 +562,27 @@ test "no way of leaving a form brings its late answer along" with test_tabs {
 test "the news that a form was saved after all isn't shown for the next code" with test_tabs {
   check_next_code(:no_replies, 40s, :nothing, false, 0s)
 }
+
+test "a send that fails says so within sight, and can be tried again" with test_tabs {
+  play(() => {
+    (code, tab) = (usable_code(), open_tab("/"))
+    tab.resize(390, 400)
+    enter(tab, code)
+    tab.click("Fish")
+    tab.set_network(:offline)
+
+    // The button is at the very foot of the window, so what follows it is out of sight.
+    tab.focus("Send 1 sighting")
+    tab.scroll_by(css("button.glow"), 0.0, tab.bounding_box(css("button.glow")).y + 48.0 - 400.0)
+    tab.press("enter")
+    expect tab.is_disabled("This isn't my seat")
+    wait(40s)
+    expect tab.texts(css(".form-error")) == ["The server can't be reached. Please try again."]
+    message = tab.bounding_box(css(".form-error"))
+    expect message.y + message.height <= 401.0 and tab.is_enabled("This isn't my seat")
+
+    tab.set_network(:ok)
+    tab.click("Send 1 sighting")
+    expect tab.is_visible("Thank you, seat B2") and stored_rows("forms").size == 1
+  })
+}

@@ -1,5 +1,7 @@
 // The open page, where someone from the audience enters their code and ticks what they saw.
 import icons { Icon }
+import notices
+import router
 import ../../src/questionnaire { Question, Questionnaire }
 import ../../src/state { Sighting }
 import ./audience_words { say, say_parts }
@@ -14,14 +16,30 @@ type Step = entering_code | ticking(Opened) | thanked(seat: Text)
 view AudienceScreen() at "/" in Foyer {
   var step = Step.entering_code
 
+  // Stet's notices name no seat and outlast their form, so they'd pass for the next code's.
+  fn start_afresh(take next: Step) {
+    for notice in notices.all { notice.choose(:dismiss) }
+    @step = next
+  }
+
+  // After a reload, Stet may be late in saying that the last page's form wasn't saved.
+  task drop_news_of_last_page {
+    run while @step is not :entering_code
+    restart on notices.all
+
+    for notice in notices.all {
+      if notice.kind is :unsaved_work and notice.quote.is_empty() { notice.choose(:dismiss) }
+    }
+  }
+
   match @step {
-    :entering_code => <CodeForm on.open={@step = :ticking(value)}/>
+    :entering_code => <CodeForm on.open={start_afresh(:ticking(value))}/>
     :ticking(opened) => <SceneTicks
       opened={opened}
       on.sent={@step = :thanked(opened.questionnaire.seat.label())}
-      on.back={@step = :entering_code}
+      on.back={start_afresh(:entering_code)}
     />
-    :thanked(seat) => <Thanks seat={seat} on.another={@step = :entering_code}/>
+    :thanked(seat) => <Thanks seat={seat} on.another={start_afresh(:entering_code)}/>
   }
 }
 
@@ -63,9 +81,28 @@ view SceneTicks(opened: Opened, on.sent, on.back) {
   live asked = opened.questionnaire
   var ticks = Map<Int, Text>()
 
+  // This is shown here so that it goes with the form. Stet would carry it over to the next screen.
+  var failure: Text? = none
+
+  // The form can't be left until its send has ended, so the answer has no other screen to land on.
+  live is_sending = not Server.questionnaire.send.pending.is_empty()
+  live leaving = router.hold_before_leaving(@is_sending, question: "")
+
+  task stay {
+    run while @leaving.is_held
+
+    @leaving.cancel()
+  }
+
   fn send() {
+    @failure = none
     sightings = @ticks.map((scene_id, note) => Sighting { scene_id, note: note.trim() })
-    await Server.questionnaire.send(opened.code, sightings)
+    await Server.questionnaire.send(opened.code, sightings) catch e {
+      @failure = e.message
+      Window.scroll_into_view("failure")
+      return
+    }
+
     await on.sent()
   }
 
@@ -83,10 +120,11 @@ view SceneTicks(opened: Opened, on.sent, on.back) {
       for question in @asked.questions { <SceneTick question={question} ticks={edit @ticks}/> }
     </ul>
     <button class="glow">{say(:send(@ticks.size))}</button>
+    if @failure is some(message) { <p id="failure" class="form-error" role="alert">{message}</p> }
   </form>
   <p class="footnote">
     "{say(:works_once)} "
-    <button class="link" on.click={on.back()}>{say(:wrong_seat)}</button>
+    <button class="link" disabled={@is_sending} on.click={on.back()}>{say(:wrong_seat)}</button>
   </p>
 }
 
