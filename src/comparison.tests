@@ -1,6 +1,6 @@
 // What a technician reads when comparing two lightings, against figures worked out by hand.
 import calls { Edit }
-import test_tabs { BrowserTab, css, open_tab }
+import test_tabs { BrowserTab, css, open_tab, role }
 import server/scenarios { wait }
 import ../share/seating { Rows, Seating }
 import ./account { manager }
@@ -391,5 +391,54 @@ test "changes are listed by when they took effect, and lightings with one title 
     boss.send(Server.lighting.withdraw(run.production_id, late))
     wait(3s)
     expect choices(tab) == ["Fix 1 (3 Mar 2027)", "Fix 1 (2 Mar 2027)", "Original lighting"]
+  })
+}
+
+// ## Seats with no reports under the chosen lighting
+
+const unreported_mark = "No reports under this lighting"
+
+fn warnings(tab: BrowserTab) -> List<Text> { tab.texts(css(".alert.warning")) }
+
+fn warning_of(seats: Str) -> List<Text> {
+  [
+    "Someone was seen from these seats before, and they have no reports under this lighting: {seats}.",
+  ]
+}
+
+fn is_marked(tab: BrowserTab, count: Int) -> Bool {
+  tab.texts(css(".shifts .legend span")).has("{unreported_mark}: {count}")
+}
+
+test "a seat that reported under a later lighting isn't said to have been silent since"
+    with test_tabs {
+  play(() => {
+    run = play_run([2], 3)
+    report_row(run.shows[0], "A", 2, 2)
+    report_row(run.shows[2], "A", 1, 1)
+    tab = technician().open_tab(run.address())
+    tab.type("Compare with", "Original lighting")
+    expect warnings(tab) == warning_of("A2") and is_marked(tab, 1)
+    tab.click("Fix 1")
+    expect warnings(tab) == warning_of("A1, A2") and is_marked(tab, 2)
+  })
+}
+
+test "the sample's comparisons name and mark the seats with no reports under their lighting"
+    with test_tabs {
+  set_time_limit(2m)
+  play(() => {
+    tab = technician().open_tab("/crew/{manager().send(Server.sample.load())}")
+    tab.click("Under the Vltava")
+    tab.click("Before and after")
+    expect warnings(tab) == warning_of("C3, C4, D4") and is_marked(tab, 17)
+
+    // G8 has two forms under the next lighting.
+    tab.click(css(".lightings b", text: "Dimmed the left UV cannon to 60%"))
+    expect warnings(tab) == warning_of("G8") and is_marked(tab, 2)
+    tab.click("Table")
+    tab.click("Filter by Change")
+    tab.click(role(:checkbox, unreported_mark))
+    expect tab.texts(css("tbody td:last-child")) == [unreported_mark, unreported_mark]
   })
 }
