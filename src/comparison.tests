@@ -442,3 +442,36 @@ test "the sample's comparisons name and mark the seats with no reports under the
     expect tab.texts(css("tbody td:last-child")) == [unreported_mark, unreported_mark]
   })
 }
+
+type Answer = no_form | saw_nobody | spotted
+
+test "the warning and the mark speak of just the two lightings that are compared" (
+  first_seat: [Answer; 3],
+  second_seat: [Answer; 3],
+) with test_tabs {
+  set_time_limit(2m)
+  play(() => {
+    (run, seats) = (play_run([2], 3), [("A1", first_seat), ("A2", second_seat)])
+    for (seat, answers) in seats {
+      for night, answer in answers {
+        if answer is :no_form { continue }
+        report(run.shows[night], seat, if answer is :spotted { [fish] } else { [] })
+      }
+    }
+
+    ids: List<Text> = ["original", run.changes[0], run.changes[1]]
+    tab = technician().open_tab(run.address())
+    for (before, after) in [(0, 1), (0, 2), (1, 2)] {
+      silent = seats.filter(it => it.1[before] is not :no_form and it.1[after] is :no_form)
+      named = silent.filter(it => it.1[before] is :spotted).map(it => it.0)
+      tab.visit("{run.address()}&lighting={ids[after]}&compare_with={ids[before]}")
+      expect warnings(tab) == if named.is_empty() { [] } else { warning_of(named.join(", ")) }
+      expect is_marked(tab, silent.size) == not silent.is_empty()
+      expect not tab.screen().contains("since")
+
+      tab.click("Table")
+      expect tab.count(css("td", text: unreported_mark)) == silent.size
+      expect not tab.screen().contains("since")
+    }
+  })
+}
