@@ -77,6 +77,7 @@ None.
   - "Nobody seen" has those with no sighting in any scene.
   - "Rarely seen" has those with a sighting, and no scene in which their rate is 25% or more as the diagrams round it. So 24.5% is too much.
   - A line gives its count and its seats, by row and then by number, or else says "no seats". A long one wraps.
+- A comparison says only what it counted. A seat with forms before and none after is marked "No reports under this lighting", in the legend, the table and its filter, whatever it sent under any other. If it had a sighting before, a warning names it too.
 - "Where it changed" has a line for each row, and then for the left and right halves of the house, where an odd row's middle seat is on the left. A line counts all of its seats, matched or not, and gets no verdict.
 - The two large diagrams name each seat, as the warning about unreported seats does. A lighting's dates stay on one line.
 - A withdrawn change stays in the log, and forms are judged as if it had never been made.

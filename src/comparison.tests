@@ -254,10 +254,7 @@ test "the sample's fish is compared with its original lighting, at an address th
         == ["Dimmed the left UV cannon to 60%", "Fitted barn doors to the left cannon"]
       expect verdict(reader)
         == ["Seen less often", explained(30, 117, 3), "Whole house: 40% before, 3% after."]
-      expect reader.has_text(
-        css(".alert"),
-        "since the last of these changes: C3, C4, D6, E2, E11, F8, F9, G6.",
-      )
+      expect warnings(reader) == warning_of("C3, C4, D6, E2, E11, F8, F9, G6")
     }
 
     tab.click("Table")

@@ -375,11 +375,11 @@ test "the log leads to a change's before and after, which marks the silent seats
     expect tab.texts(css(".shifts .legend span")) == [
       "Seen less: 1",
       "Seen more: 1",
-      "No reports since: 1",
+      "No reports under this lighting: 1",
       "No reports before: 1",
       "No reports either time: 1",
     ]
-    expect tab.has_text(css(".alert"), "nobody has reported from them since: A2.")
+    expect tab.has_text(css(".alert"), "they have no reports under this lighting: A2.")
 
     tab.click("Original lighting")
     expect tab.has_text(css(".empty"), "there's nothing to compare this one with")
@@ -400,7 +400,7 @@ test "new changes are compared with the lighting just before them, and get no cr
       == ["No show came between these 2 changes, so they're judged together."]
     expect tab.texts(css(".pair b")) == ["Before: 2 of 5 forms", "After: no reports"]
     expect seat_texts(tab, ".shifts") == ["→?", "?", "→?", "→?", "?"]
-    expect tab.has_text(css(".alert"), "nobody has reported from them since: A1, B1.")
+    expect tab.has_text(css(".alert"), "they have no reports under this lighting: A1, B1.")
     tab.click("Scenes")
     expect tab.texts(css(".scene-cards li:first-child .trend p")) == [
       "No forms have come back under this lighting",
@@ -420,7 +420,7 @@ test "the table and its download have each seat's figures, and no rate without a
         "B1|1|1|100%|0%|Seen more",
         "A1|2|1|50%|100%|Seen less",
         "B2|2|0|0%|No reports|No reports before",
-        "A2|0|0|No reports|100%|No reports since",
+        "A2|0|0|No reports|100%|No reports under this lighting",
         "B3|0|0|No reports|No reports|No reports either time",
       ]
 

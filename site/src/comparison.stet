@@ -21,7 +21,6 @@ pub view Comparison(report: SceneReport) {
 
   earlier = report.earlier else return
   (before, after) = (report.lightings[earlier], report.lightings[report.position])
-  skips_lightings = earlier < report.position - 1
 
   <Finding verdict={report.verdict} before={before.total} after={after.total}/>
   <Changes since={report.lightings[earlier + 1..=report.position]}/>
@@ -43,7 +42,7 @@ pub view Comparison(report: SceneReport) {
     <RateLegend/>
   </figure>
   <AreaTable seating={report.seating} seats={report.seats}/>
-  <ShiftMap seating={report.seating} seats={report.seats} skips_lightings={skips_lightings}/>
+  <ShiftMap seating={report.seating} seats={report.seats}/>
 }
 
 view Finding(verdict: Verdict, before: Tally, after: Tally) {
@@ -95,12 +94,10 @@ view Side(title: Str, lighting: Lighting, seating: Seating, tallies: Map<Seat, T
   </div>
 }
 
-view ShiftMap(seating: Seating, seats: List<SeatResult>, skips_lightings: Bool) {
+// Only two lightings are counted, so this says nothing of any that came between them or later.
+view ShiftMap(seating: Seating, seats: List<SeatResult>) {
   live by_seat = Map.of(seats, result => (result.seat, result))
   live unchecked = seats.filter(it => it.before.spotted > 0 and it.tally.returned == 0)
-
-  // A seat may have reported under a lighting in between.
-  live since = if skips_lightings { "since the last of these changes" } else { "since" }
 
   <h3>"Seat by seat"</h3>
   <figure class="house shifts">
@@ -116,7 +113,7 @@ view ShiftMap(seating: Seating, seats: List<SeatResult>, skips_lightings: Bool) 
   </figure>
   if not @unchecked.is_empty() {
     <p class="alert warning">
-      "Someone was seen from these seats before, and nobody has reported from them {@since}: {@unchecked.map(it => it.seat.label()).join(", ")}."
+      "Someone was seen from these seats before, and they have no reports under this lighting: {@unchecked.map(it => it.seat.label()).join(", ")}."
     </p>
   }
 }

@@ -9,7 +9,7 @@ pub table shift_label(effect: Shift) -> Str {
   :seen_more         => "Seen more"
   :seen_as_often     => "Seen as often"
   :never_seen        => "Not seen either time"
-  :unreported_since  => "No reports since"
+  :unreported_since  => "No reports under this lighting"
   :unreported_before => "No reports before"
   :unreported        => "No reports either time"
 }
