@@ -391,7 +391,7 @@ test "the crew watch the forms come back, and are offered only the slips of show
 // ## A send that's slow
 
 // Returns Faust and a show of it that has ended.
-fn ended_show() -> (Text, Text) {
+pub fn ended_show() -> (Text, Text) {
   boss = manager()
   faust = add_faust(boss)
   show = add_show(boss, faust, 1)
@@ -464,7 +464,7 @@ test "a late refusal of one code isn't shown on the next code's form" with test_
   })
 }
 
-type Trouble =
+pub type Trouble =
   | late_request
   | late_reply
   | lost_sends
@@ -473,9 +473,9 @@ type Trouble =
   | no_replies
   | offline
 
-type OutageSeconds = Int where 6 <= it <= 70
+pub type OutageSeconds = Int where 6 <= it <= 70
 
-fn cause(tab: BrowserTab, trouble: Trouble, outage: Duration) {
+pub fn cause(tab: BrowserTab, trouble: Trouble, outage: Duration) {
   match trouble {
     :late_request => tab.set_network(:late_request(outage))
     :late_reply => tab.set_network(:late_reply(outage))
