@@ -1,9 +1,10 @@
 // What the audience's page says in Czech when things go wrong.
 import test_tabs { BrowserTab, css, open_tab }
 import server/scenarios { wait }
+import ./account { manager }
 import ./main { play }
-import ./questionnaire { cause, ended_show }
-import ./shows { slip_at }
+import ./questionnaire { cause, ended_show, OutageSeconds, report, Trouble }
+import ./shows { latest, slip_at }
 
 with scenarios
 
@@ -55,4 +56,84 @@ test "a send that never arrives, and a code that can't be checked, are explained
 
     expect tab.is_visible("Děkujeme, sedadlo A1")
   })
+}
+
+// ## Whatever happens
+
+// Names, the few words that both languages have, and those of `screen`'s own notation.
+const same_in_both =
+  "seen from your seat faust fish clock moon english česky a i to server at lang on disabled"
+
+fn words_of(tab: BrowserTab) -> List<Text> {
+  var text = tab.screen().lower_ascii()
+  for sign in "[]<>:,.!?/=\"“”„()".chars { text = text.replace("{sign}", " ") }
+  text.words().list().filter(word => word[0] is 'a'..='z').map(word => Text(word))
+}
+
+type Mishap = nothing | code_is_used | show_is_canceled
+type Reaction = waits | presses_again | ticks_and_presses | types | reloads
+
+// The same things happen to two visitors, so the English page says which words to look for.
+test "the Czech page has no word of the English one, whatever goes wrong" (
+  is_sending: Bool,
+  trouble: Trouble,
+  seconds: OutageSeconds,
+  mishap: Mishap,
+  reaction: Reaction,
+) with test_tabs {
+  set_time_limit(2m)
+  play(() => {
+    (faust, show) = ended_show()
+    tabs = [visitor("en-GB", slip_at(show, "A1")), visitor("cs", slip_at(show, "A2"))]
+    if is_sending {
+      for tab in tabs {
+        press(tab)
+        tab.click("Fish")
+      }
+    }
+
+    match mishap {
+      :nothing => {}
+      :code_is_used => for seat in ["A1", "A2"] { report(show, seat, []) }
+      :show_is_canceled => manager().send(Server.shows.cancel(latest(manager(), faust)))
+    }
+
+    for tab in tabs {
+      cause(tab, trouble, 1s * seconds)
+      press(tab)
+    }
+
+    watch(tabs, 1s * seconds)
+    for tab in tabs {
+      tab.set_network(:ok)
+      react(tab, reaction)
+    }
+
+    watch(tabs, 30s)
+  })
+}
+
+fn react(tab: BrowserTab, reaction: Reaction) {
+  match reaction {
+    :waits => {}
+    :presses_again => if tab.is_visible(css("button.glow")) { press(tab) }
+    :ticks_and_presses => if tab.is_visible("Moon") {
+      tab.click("Moon")
+      press(tab)
+    }
+    :types => if tab.is_visible(css("input[autocomplete]")) {
+      tab.press_in(css("input[autocomplete]"), "7")
+    }
+    :reloads => tab.reload()
+  }
+}
+
+// Compares the English tab with the Czech one every few seconds.
+fn watch(tabs: [BrowserTab], time: Duration) {
+  shared = same_in_both.words().list()
+  for _ in 0..time.ms() / 3_000 {
+    wait(3s)
+    english = words_of(tabs[0]).filter(word => not shared.has(word))
+    expect words_of(tabs[1]).filter(word => english.has(word)) == []
+  }
 }
