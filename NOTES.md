@@ -54,6 +54,7 @@ None.
 - A form asks about the scenes that were in the running order when its show began. A scene that's added, cut or brought back later makes no difference to it.
 - A scene may be reworded after it has been played, and its earlier forms stay with it.
 - A form with nothing ticked counts, as a report that nobody was seen. Each tick may have a note of up to 200 characters.
+- In Czech, everything that the audience's page says is Czech, including warnings, refusals and their buttons. The exceptions are the app's name, what the crew typed, and the link "English", which is for those who can't read the rest.
 - Only the Send button sends a form. Enter in a note or on a tick does nothing.
 - While a form is being sent, "This isn't my seat" is disabled and Back does nothing, until the send has succeeded or failed. If it fails, the reason is shown on that form, and goes with it.
 - Leaving a form or opening one clears the page's warnings. After a reload during a send, the warning that it may not have been saved stays until a code opens a form.

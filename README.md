@@ -84,6 +84,7 @@ Every save is checked for these, and is refused if it breaks one:
 - The verdict's arithmetic, against NOTES.md's formulas in floating point, on generated houses. In simulations of the sample's house, a change that did nothing is announced no more than one time in twenty, even with only the front rows sold afterward.
 - What each screen sends and shows, against figures that were worked out by hand. That includes the verdict's words, the list of changes, the table of rows and halves, drawing each tally at its own seat, that only the Send button sends a form, and that a sent form leaves no sign on the device.
 - That a visitor is only thanked for their last code, and that a slow send's answer never shows on the next code's form, in generated outages.
+- That the Czech page shares no words with the English one, in generated outages and refusals. Rarer warnings, such as that a page is out of date, are translated but not tested.
 - That "Best seats" follows forms, lighting changes, withdrawals and cuts without a reload, and that the largest house's list wraps on a phone.
 - That "Set-up" warns of an unsaved seating, and asks at each of its links, exactly while the form differs from what's saved, on generated edits.
 - That a sheet that's left open loses its codes, even in a tab that's hidden or offline. Such a tab goes by its device's clock, and by the last end that it heard of.
@@ -96,7 +97,7 @@ Every save is checked for these, and is refused if it breaks one:
 
 By hand, a production with 700 shows and 52,000 forms took about 160 MB, and its reports came in under 30 ms. One with 4,000 shows and 400,000 forms took 550 MB and about 0.3 s.
 
-The Czech hasn't been read by a native speaker. It covers just the audience's page, so the build warns that the rest is untranslated.
+The Czech hasn't been read by a native speaker. It covers just the audience's page and its warnings, so the build warns that the rest is untranslated.
 
 ## Limits that the rules leave
 - **A bad night or a new cast can still pass for an effect.** The verdict allows for chance and for where people sat, but not for anything else that differed between the shows. Chance alone still gets through now and then, and more often if you try many comparisons.

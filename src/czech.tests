@@ -58,6 +58,22 @@ test "a send that never arrives, and a code that can't be checked, are explained
   })
 }
 
+test "the warnings follow a switch of language, in either direction" with test_tabs {
+  play(() => {
+    (start, link, warning) = each(
+      ("en-GB", "Česky", waiting),
+      ("cs", "English", "Waiting for the server. Please keep this page open."),
+    )
+    tab = visitor(start, slip_at(ended_show().1, "A1"))
+    tab.click(link)
+    press(tab)
+    tab.set_network(:offline)
+    press(tab)
+    wait(6s)
+    expect tab.is_visible(warning)
+  })
+}
+
 // ## Whatever happens
 
 // Names, the few words that both languages have, and those of `screen`'s own notation.
