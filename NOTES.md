@@ -1,7 +1,7 @@
 # Notes
 
 ## Open questions
-None.
+1. **Should the mark "No reports before" be reworded too?** It means no form under the lighting on the "Before" side, so a seat that reported under a still earlier lighting can have it. It was kept, since only the other side's mark was given new words.
 
 ## Rules that must always hold
 1. Each slip's code belongs to one seat at one show, and never moves to another.

@@ -110,6 +110,7 @@ The Czech hasn't been read by a native speaker. It covers just the audience's pa
 - **Lighting counts at curtain-up.** After a change in the interval, that night's later scenes are still judged under the old lighting.
 - **A show can't be moved once it has ended,** so one that's put off and only corrected afterward needs new slips. Canceling one that was really played, before any form is back, spoils its audience's codes.
 - **The audience's page is for their own phones.** On a shared device, a form that's left unsent stays on the screen for whoever comes next. A reload loses its ticks.
+- **A form that's being sent holds the page** until the send has succeeded or failed. If it may have arrived, that lasts until the server can be reached again.
 - **Rewording can turn a scene into a different one,** which then has the old one's forms.
 - **The lighting log has no limit,** and every report reads all of it. A script that logged tens of thousands of long entries would stop that production's reports, and withdrawing them wouldn't help.
 
