@@ -120,7 +120,9 @@ view SceneTicks(opened: Opened, on.sent, on.back) {
       for question in @asked.questions { <SceneTick question={question} ticks={edit @ticks}/> }
     </ul>
     <button class="glow">{say(:send(@ticks.size))}</button>
-    if @failure is some(message) { <p id="failure" class="form-error" role="alert">{message}</p> }
+    if @failure is some(message) {
+      <p id="failure" class="form-error" role="alert">{message}</p>
+    }
   </form>
   <p class="footnote">
     "{say(:works_once)} "

@@ -62,7 +62,9 @@ pub view SeatingForm(production_id: Text, saved: Seating) {
       </button>
       <label><input type="checkbox" checked={edit @draft.has_aisle}/>"Center aisle"</label>
     </div>
-    if @is_unsaved { <p class="alert warning" role="status">"This seating hasn't been saved."</p> }
+    if @is_unsaved {
+      <p class="alert warning" role="status">"This seating hasn't been saved."</p>
+    }
     <footer><button>"Save seating"</button></footer>
   </form>
 }
